@@ -1,0 +1,85 @@
+fn minute(count: Int) -> Moment { Moment.epoch() + 1m * count }
+
+// Returns a service at full strength, whose containers were placed at minute 0.
+fn service_of(replicas: Replicas) -> Service {
+  var service = Service("api")
+  service.scale(replicas)
+  for _ in 0..replicas { service.place_at(0) }
+  service
+}
+
+fn Service.place_at(edit self, at: Int) { _ = @place("api", "m", minute(at)) }
+
+fn Service.kill_at(edit self, at: Int, index: Size, reason: Reason) {
+  @kill(index, Death { at: minute(at), reason })
+}
+
+// Returns each (predecessor, successor).
+fn Service.joins(self) -> List<(Int, Int)> {
+  var joins = List<(Int, Int)>()
+  for index, container in @containers {
+    if container.predecessor is some(predecessor) { joins.push((predecessor, index)) }
+  }
+
+  joins
+}
+
+test "replacements fill vacancies in the order that they opened" {
+  var service = service_of(3)
+  service.kill_at(1, 2, each(Reason.evicted, Reason.crash, Reason.upgrade))
+  service.kill_at(2, 0, :evicted)
+  for at in 3..6 { service.place_at(at) }
+  expect service.joins() == [(2, 3), (0, 4)]
+}
+
+test "a container that was scaled down isn't replaced, even if the decision was never logged" {
+  var service = service_of(2)
+  service.kill_at(1, 0, :scale_down)
+  service.place_at(2)
+  expect service.joins().is_empty()
+}
+
+test "scaling down cancels the newest vacancies, so a later scale-up replaces nobody" {
+  var service = service_of(3)
+  service.kill_at(1, 0, :evicted)
+  service.kill_at(2, 1, :evicted)
+  service.scale(2)
+  service.scale(3)
+  for at in 3..5 { service.place_at(at) }
+  expect service.joins() == [(0, 3)]
+}
+
+test "an eviction that leaves the service at strength opens no vacancy" {
+  var service = service_of(2)
+  service.scale(1)
+  service.kill_at(1, 0, :evicted)
+  service.scale(2)
+  service.place_at(2)
+  expect service.joins().is_empty()
+}
+
+test "an upgrade may start each new copy before it stops the old one" {
+  var service = service_of(2)
+  service.place_at(1)
+  service.kill_at(2, 0, :upgrade)
+  service.place_at(3)
+  service.kill_at(4, 1, :upgrade)
+  expect service.joins() == [(0, 2), (1, 3)]
+}
+
+test "a spare replaces an evicted container only if it was placed in the same instant" {
+  var service = service_of(1)
+  service.place_at(1)
+  at = each(1, 2)
+  service.kill_at(at, 0, :evicted)
+  expect service.joins().has((0, 1)) == (at == 1)
+}
+
+test "a spare that dies, or that a scale-up makes regular, replaces nobody" {
+  var service = service_of(1)
+  service.place_at(1)
+  if each(true, false) { service.kill_at(2, 1, :upgrade) } else { service.scale(2) }
+  service.kill_at(3, 0, :upgrade)
+  service.place_at(4)
+  expect service.joins() == [(0, 2)]
+}
