@@ -2,14 +2,18 @@
 import cli
 import io
 import system
+import time
+import ./cluster
 import ./events { BadLine, Entry, Source }
+import ./report
 
 // Traces evictions back to the arrivals and growth that caused them.
 data Options {
   files: List<cli.FileOrDash>,  // logs in JSON Lines (default: standard input)
+  tenants_at: time.Timestamp?,  // list each machine's tenants at this time
 }
 
-Options is cli.Cli { files as "FILE" }
+Options is cli.Cli { files as "FILE", tenants_at as "--tenants-at TIME" }
 
 fn read_file(path: Path?, file: Int, edit entries: List<Entry>) {
   var line = 0
@@ -38,6 +42,19 @@ fn report_error(exit_code: u8, message: Str) -> u8 {
 
 fn run(options: Options) -> Text {
   entries = read_logs(options.files)
+  history = cluster.replay(entries)
+  if history.stray_samples.first() is some(first) {
+    count = history.stray_samples.size.with_noun("sample", "samples")
+    io.print_error(
+      "hog: skipped {count} whose container wasn't running, from {location(options.files, first)}"
+    )
+  }
+
+  if options.tenants_at is some(at) {
+    count = entries.partition_point(entry => entry.event.at() <= at.moment())
+    return report.tenants(cluster.replay(entries[..count]))
+  }
+
   "{entries.size.with_noun("event", "events")}\n"
 }
 

@@ -1,5 +1,6 @@
 // These tests run the real main on a simulated machine.
 import server/scenarios { CommandResult, run_command, start_command, write_file }
+import ./logs
 
 fn with_tool(scene: fn()) { scenarios.run(main, autostart: false, scene) }
 
@@ -35,5 +36,39 @@ test "a reader that goes away ends the tool with 141" with scenarios {
     process = start_command("a")
     process.close_output()
     expect process.wait_for_exit(1m) == 141
+  })
+}
+
+const two_machines = """
+  0 limit n 4Gi
+  0 limit m 8Gi
+  0 scale api 2
+  0 place api-1 m 512Mi
+  5 place api-2 m 8Gi
+  6 kill api-1 evicted
+  """
+
+test "--tenants-at lists each machine's tenants, counting the events of that instant"
+    with scenarios {
+  with_tool(() => {
+    write_file("a", logs.json_lines(two_machines))
+    expected = """
+      m: 512.0 MiB over its 8.0 GiB
+        api-2  api    8.0 GiB
+        api-1  api  512.0 MiB
+      n: using 0 B of its 4.0 GiB
+
+      """
+    expect run_command("a --tenants-at 2027-01-08T10:05:00Z") == CommandResult { stdout: expected }
+    expect run_command("a --tenants-at 2027-01-08T09:00:00Z")
+      == CommandResult { stdout: "No machines are known at that time.\n" }
+  })
+}
+
+test "skipped samples get a warning" with scenarios {
+  with_tool(() => {
+    result = run_command("", input: logs.json_lines(two_machines + "\n7 sample api-1 1Gi"))
+    expect result.exit_code == 0
+    expect result.stderr == "hog: skipped 1 sample whose container wasn't running, from -:7\n"
   })
 }

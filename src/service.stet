@@ -2,6 +2,9 @@
 import sorted { SortedSet }
 import ./events { Reason, Replicas }
 
+// Positions in the cluster's list of services, and in that service's list of containers.
+pub data ContainerId { service: Size, index: Size }
+
 pub data Death { at: Moment, reason: Reason }
 
 // A container's links are positions in its own service's list, so they can't lead to another

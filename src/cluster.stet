@@ -1,0 +1,90 @@
+// Replays a log, to rebuild every service and machine.
+import ./events { BadLine, Entry, Event, Kill, Limit, Place, Sample, Scale, Source }
+import ./machine { Machine, TooMuchMemory }
+import ./service { Container, ContainerId, Death, Service }
+
+data Running { id: ContainerId, machine: Size }
+
+pub type Cluster {
+  pub readonly services: List<Service> = [],
+  pub readonly machines: List<Machine> = [],
+  // Metrics often lag a kill, so a sample with no running container doesn't spoil a log.
+  pub readonly stray_samples: List<Source> = [],
+  service_by_name: Map<Text, Size> = Map(),
+  machine_by_name: Map<Text, Size> = Map(),
+  running_by_name: Map<Text, Running> = Map(),
+}
+
+data Contradiction { problem: Text }
+
+// The entries have to be sorted by time.
+pub fn replay(entries: [Entry]) -> Cluster {
+  var cluster = Cluster {}
+  for entry in entries {
+    cluster.apply(entry.event, entry.source) catch e {
+      problem: Text = match e {
+        Contradiction(contradiction) => contradiction.problem
+        TooMuchMemory(_) => "the machine's tenants add up to more memory than can be counted"
+      }
+
+      fail BadLine { source: entry.source, problem }
+    }
+  }
+
+  cluster
+}
+
+pub fn Cluster.container(self, id: ContainerId) -> read Container {
+  @services[id.service].containers[id.index]
+}
+
+fn Cluster.apply(edit self, event: Event, source: Source) {
+  match event {
+    :limit(limit) => @set_limit(limit)
+    :scale(scale) => @scale(scale)
+    :place(place) => @place(place)
+    :sample(sample) => @sample(sample, source)
+    :kill(kill) => @kill(kill)
+  }
+}
+
+fn Cluster.set_limit(edit self, limit: Limit) {
+  index = @machine_by_name.get_or_insert(limit.machine, @machines.size)
+  if index == @machines.size { @machines.push(Machine(limit.machine, limit.memory.bytes)) }
+  @machines[index].set_limit(limit.memory.bytes)
+}
+
+fn Cluster.scale(edit self, scale: Scale) {
+  index = @service_by_name.get_or_insert(scale.service, @services.size)
+  if index == @services.size { @services.push(Service(scale.service)) }
+  @services[index].scale(scale.replicas)
+}
+
+fn Cluster.place(edit self, place: Place) {
+  if @running_by_name.has(place.container) {
+    fail Contradiction { problem: "container {place.container} is already running" }
+  }
+
+  service = @service_by_name.get(place.service)
+    else fail Contradiction { problem: "service {place.service} has had no scale event yet" }
+  machine = @machine_by_name.get(place.machine)
+    else fail Contradiction { problem: "machine {place.machine} has had no limit event yet" }
+
+  index = @services[service].place(place.container, place.machine, place.at)
+  id = ContainerId { service, index }
+  @machines[machine].admit(id, place.memory.bytes)
+  @running_by_name[place.container] = Running { id, machine }
+}
+
+fn Cluster.sample(edit self, sample: Sample, source: Source) {
+  running = @running_by_name.get(sample.container) else return @stray_samples.push(source)
+  @machines[running.machine].measure(running.id, sample.memory.bytes)
+}
+
+fn Cluster.kill(edit self, kill: Kill) {
+  Running { id, machine } = @running_by_name.swap_remove(kill.container)
+    else fail Contradiction { problem: "container {kill.container} isn't running" }
+
+  @machines[machine].release(id)
+  @services[id.service].kill(id.index, Death { at: kill.at, reason: kill.reason })
+}

@@ -1,0 +1,48 @@
+// A short way for tests to write logs.
+import ./cluster { Cluster }
+import ./events { Entry, Source }
+
+// Turns lines such as "5 place api-1 m 2Gi" into JSON Lines. The number is minutes after 10:00, and
+// a container's service is its name up to the dash.
+pub fn json_lines(script: Str) -> Text {
+  script.lines().map(line => json_line(line) + "\n").join("")
+}
+
+fn json_line(line: Str) -> Text {
+  words = line.words().list()
+  fields: List<(Str, Str)> = match words[1..] {
+    ["limit", machine, memory] => [("machine", machine), ("memory", memory)]
+    ["scale", service, replicas] => [("service", service), ("replicas", replicas)]
+    ["place", container, machine, memory] => [
+      ("container", container),
+      ("service", container.cut('-').0),
+      ("machine", machine),
+      ("memory", memory),
+    ]
+    ["sample", container, memory] => [("container", container), ("memory", memory)]
+    ["kill", container, reason] => [("container", container), ("reason", reason)]
+    else => panic("a script's line is an event")
+  }
+
+  minutes = words[0].to_int() else panic("a script's line begins with a number")
+  var out = "\{\"event\":\"{words[1]}\",\"at\":\"{minute(minutes)}\""
+  for (name, value) in fields {
+    out.add(if name == "replicas" { ",\"{name}\":{value}" } else { ",\"{name}\":\"{value}\"" })
+  }
+
+  out + "}"
+}
+
+// Returns the time that many minutes after 2027-01-08T10:00:00Z.
+pub fn minute(count: Int) -> Moment { Moment.from_seconds(1_799_402_400) + 1m * count }
+
+pub fn replay(script: Str) -> Cluster {
+  var entries = List<Entry>()
+  for index, line in json_lines(script).lines() {
+    source = Source { file: 0, line: index + 1 }
+    entries.push(events.parse_line(line, source) else panic("no line is blank"))
+  }
+
+  events.sort_by_time(edit entries)
+  cluster.replay(entries)
+}
