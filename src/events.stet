@@ -28,7 +28,12 @@ pub Memory is FromText {
   }
 }
 
-pub type Reason = evicted | upgrade | scale_down | crash
+pub table Reason | past_tense: Str {
+  evicted        | "evicted"
+  upgrade        | "upgraded"
+  scale_down     | "scaled down"
+  crash          | "crashed"
+}
 
 pub data Limit { at: Moment, machine: Name, memory: Memory }
 pub data Scale { at: Moment, service: Name, replicas: Replicas }

@@ -11,9 +11,14 @@ import ./report
 data Options {
   files: List<cli.FileOrDash>,  // logs in JSON Lines (default: standard input)
   tenants_at: time.Timestamp?,  // list each machine's tenants at this time
+  follow: Text?,                // list a container's predecessors and replacements
+} where tenants_at is none or follow is none, "give only one of --tenants-at and --follow"
+
+Options is cli.Cli {
+  files as "FILE", tenants_at as "--tenants-at TIME", follow as "--follow CONTAINER"
 }
 
-Options is cli.Cli { files as "FILE", tenants_at as "--tenants-at TIME" }
+data NoSuchContainer { name: Text }
 
 fn read_file(path: Path?, file: Int, edit entries: List<Entry>) {
   var line = 0
@@ -50,6 +55,10 @@ fn run(options: Options) -> Text {
     )
   }
 
+  if options.follow is some(name) {
+    return report.follow(history, name) else fail NoSuchContainer { name }
+  }
+
   if options.tenants_at is some(at) {
     count = entries.partition_point(entry => entry.event.at() <= at.moment())
     return report.tenants(cluster.replay(entries[..count]))
@@ -63,6 +72,7 @@ fn main() -> u8 {
   output = run(options) catch e {
     return match e {
       BadLine(bad) => report_error(1, "{location(options.files, bad.source)}: {bad.problem}")
+      NoSuchContainer(missing) => report_error(2, "no container is named {missing.name}")
       io.Error(unreadable) => report_error(2, "{unreadable}")
     }
   }

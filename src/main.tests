@@ -72,3 +72,21 @@ test "skipped samples get a warning" with scenarios {
     expect result.stderr == "hog: skipped 1 sample whose container wasn't running, from -:7\n"
   })
 }
+
+test "--follow lists a container's predecessors and replacements" with scenarios {
+  with_tool(() => {
+    later = "\n7 place api-3 n 1Gi\n8 place api-4 m 1Gi\n9 kill api-2 scale_down"
+    write_file("a", logs.json_lines(two_machines + later))
+    expected = """
+      container  machine  placed                fate
+      api-1      m        2027-01-08T10:00:00Z  evicted after 6m0s
+      api-3      n        2027-01-08T10:07:00Z  still running
+
+      """
+    expect run_command("a --follow api-1") == CommandResult { stdout: expected }
+    expect run_command("a --follow api-3") == CommandResult { stdout: expected }
+    expect run_command("a --follow db-1")
+      == CommandResult { exit_code: 2, stderr: "hog: no container is named db-1\n" }
+    expect run_command("a --follow api-1 --tenants-at 2027-01-08T10:05:00Z").exit_code == 2
+  })
+}

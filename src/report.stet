@@ -1,7 +1,9 @@
 // Puts the findings into words.
 import printf
+import time
 import unicode
 import ./cluster { Cluster }
+import ./service { Container }
 
 // Lists each machine's tenants, largest first.
 pub fn tenants(cluster: Cluster) -> Text {
@@ -29,6 +31,35 @@ pub fn tenants(cluster: Cluster) -> Text {
   out
 }
 
+// Lists the containers that came before and after each one with this name, or returns none if there
+// is no such container.
+pub fn follow(cluster: Cluster, name: Str) -> Text? {
+  var tables = List<Text>()
+  for service in cluster.services {
+    for index, first in service.containers {
+      if first.predecessor is not none { continue }
+      chain = service.succession(index)
+      if not chain.any(link => service.containers[link].name == name) { continue }
+
+      var rows: List<List<Text>> = [["container", "machine", "placed", "fate"]]
+      for link in chain { rows.push(life_row(service.containers[link])) }
+      tables.push(unicode.format_table(rows, []))
+    }
+  }
+
+  if tables.is_empty() { none } else { tables.join("\n") }
+}
+
+fn life_row(container: Container) -> List<Text> {
+  fate = if container.death is some(death) {
+    "{death.reason.past_tense} after {span(death.at - container.placed_at)}"
+  } else {
+    "still running"
+  }
+
+  [container.name, container.machine, instant(container.placed_at), fate]
+}
+
 fn usage(used: Int, limit: Int) -> Text {
   if used > limit {
     "{size(used - limit)} over its {size(limit)}"
@@ -38,3 +69,7 @@ fn usage(used: Int, limit: Int) -> Text {
 }
 
 fn size(bytes: Int) -> Text { printf.format_size(bytes, :binary) }
+
+fn instant(at: Moment) -> Text { time.Timestamp.of(at).text() }
+
+fn span(duration: Duration) -> Text { time.format_duration(duration) }

@@ -67,6 +67,17 @@ pub fn Service.kill(edit self, index: Size, death: Death) {
   }
 }
 
+// Returns the positions of a container and of each one that took over from it, in turn.
+pub fn Service.succession(self, first: Size) -> List<Size> {
+  var chain: List<Size> = [first], last = first
+  while @containers[last].successor is some(next) {
+    chain.push(next)
+    last = next
+  }
+
+  chain
+}
+
 // Only an upgrade is known ahead of time. But a log's clock may be too coarse to show that any
 // other replacement came after the death that it answered.
 fn was_placed_for(spare: Container, death: Death) -> Bool {
