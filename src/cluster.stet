@@ -1,13 +1,19 @@
 // Replays a log, to rebuild every service and machine.
+import ./blame { Cause }
 import ./events { BadLine, Entry, Event, Kill, Limit, Place, Sample, Scale, Source }
 import ./machine { Machine, TooMuchMemory }
 import ./service { Container, ContainerId, Death, Service }
 
 data Running { id: ContainerId, machine: Size }
 
+// `used` and `limit` are the machine's, just before the eviction.
+pub data Eviction { at: Moment, victim: ContainerId, used: Int, limit: Int, cause: Cause }
+
 pub type Cluster {
+  pub readonly window: Duration,  // How far back growth is measured.
   pub readonly services: List<Service> = [],
   pub readonly machines: List<Machine> = [],
+  pub readonly evictions: List<Eviction> = [],
   // Metrics often lag a kill, so a sample with no running container doesn't spoil a log.
   pub readonly stray_samples: List<Source> = [],
   service_by_name: Map<Text, Size> = Map(),
@@ -18,8 +24,8 @@ pub type Cluster {
 data Contradiction { problem: Text }
 
 // The entries have to be sorted by time.
-pub fn replay(entries: [Entry]) -> Cluster {
-  var cluster = Cluster {}
+pub fn replay(entries: [Entry], window: Duration) -> Cluster {
+  var cluster = Cluster { window }
   for entry in entries {
     cluster.apply(entry.event, entry.source) catch e {
       problem: Text = match e {
@@ -51,7 +57,7 @@ fn Cluster.apply(edit self, event: Event, source: Source) {
 fn Cluster.set_limit(edit self, limit: Limit) {
   index = @machine_by_name.get_or_insert(limit.machine, @machines.size)
   if index == @machines.size { @machines.push(Machine(limit.machine, limit.memory.bytes)) }
-  @machines[index].set_limit(limit.memory.bytes)
+  @machines[index].set_limit(limit.memory.bytes, limit.at)
 }
 
 fn Cluster.scale(edit self, scale: Scale) {
@@ -72,19 +78,25 @@ fn Cluster.place(edit self, place: Place) {
 
   index = @services[service].place(place.container, place.machine, place.at)
   id = ContainerId { service, index }
-  @machines[machine].admit(id, place.memory.bytes)
+  @machines[machine].admit(id, place.memory.bytes, place.at)
   @running_by_name[place.container] = Running { id, machine }
 }
 
 fn Cluster.sample(edit self, sample: Sample, source: Source) {
   running = @running_by_name.get(sample.container) else return @stray_samples.push(source)
-  @machines[running.machine].measure(running.id, sample.memory.bytes)
+  @machines[running.machine].measure(running.id, sample.memory.bytes, sample.at)
 }
 
 fn Cluster.kill(edit self, kill: Kill) {
   Running { id, machine } = @running_by_name.swap_remove(kill.container)
     else fail Contradiction { problem: "container {kill.container} isn't running" }
 
-  @machines[machine].release(id)
+  if kill.reason is :evicted {
+    host = @machines[machine]
+    cause = blame.diagnose(host, @window)
+    @evictions.push(Eviction { at: kill.at, victim: id, used: host.used, limit: host.limit, cause })
+  }
+
+  @machines[machine].release(id, kill.at)
   @services[id.service].kill(id.index, Death { at: kill.at, reason: kill.reason })
 }

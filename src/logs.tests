@@ -44,5 +44,5 @@ pub fn replay(script: Str) -> Cluster {
   }
 
   events.sort_by_time(edit entries)
-  cluster.replay(entries)
+  cluster.replay(entries, 1h)
 }

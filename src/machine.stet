@@ -2,7 +2,19 @@
 import ./events { ByteCount }
 import ./service { ContainerId }
 
-pub data Tenant { memory: ByteCount }
+// A past reading of a tenant's memory, and when the next one superseded it.
+pub data Reading { memory: ByteCount, until: Moment }
+
+pub data Tenant {
+  memory: ByteCount,
+  arrival: Int,  // How many containers came to the machine before this one.
+  // The past readings that are lower than every later one, oldest first.
+  lows: List<Reading> = [],
+}
+
+// An unbroken stretch of time over the limit, and how things stood just before it.
+pub data Overload { since: Moment, limit_before: ByteCount, arrivals_before: Int }
+
 pub data TooMuchMemory {}
 
 pub type Machine {
@@ -10,26 +22,61 @@ pub type Machine {
   pub readonly limit: ByteCount,
   pub readonly tenants: Map<ContainerId, Tenant> = Map(),
   pub readonly used: ByteCount = 0,
+  pub readonly overload: Overload? = none,
+  arrivals: Int = 0,
 }
+  claim @used == @tenants.values().sum(tenant => tenant.memory)
+  claim (@overload is not none) == (@used > @limit)
 
 pub fn Machine.new(name: Str, limit: ByteCount) -> Machine { Machine { name, limit } }
 
-pub fn Machine.set_limit(edit self, limit: ByteCount) { @limit = limit }
+pub fn Machine.set_limit(edit self, limit: ByteCount, at: Moment) {
+  @overload = @overload_after(@used, limit, at)
+  @limit = limit
+}
 
-pub fn Machine.admit(edit self, id: ContainerId, memory: ByteCount) {
+pub fn Machine.admit(edit self, id: ContainerId, memory: ByteCount, at: Moment) {
   require not @tenants.has(id)
 
-  @used = @used.checked_add(memory) else fail TooMuchMemory {}
-  @tenants[id] = Tenant { memory }
+  used = @used.checked_add(memory) else fail TooMuchMemory {}
+  @overload = @overload_after(used, @limit, at)
+  @used = used
+  @tenants[id] = Tenant { memory, arrival: @arrivals }
+  @arrivals += 1
 }
 
-pub fn Machine.measure(edit self, id: ContainerId, memory: ByteCount) {
-  edit tenant = @tenants.get(id) else panic("a running container is a tenant of its machine")
-  @used = (@used - tenant.memory).checked_add(memory) else fail TooMuchMemory {}
-  tenant.memory = memory
+pub fn Machine.measure(edit self, id: ContainerId, memory: ByteCount, at: Moment) {
+  require @tenants.has(id)
+
+  used = (@used - @tenants[id].memory).checked_add(memory) else fail TooMuchMemory {}
+  @overload = @overload_after(used, @limit, at)
+  @used = used
+  @tenants[id].measure(memory, at)
 }
 
-pub fn Machine.release(edit self, id: ContainerId) {
-  tenant = @tenants.swap_remove(id) else panic("a running container is a tenant of its machine")
-  @used -= tenant.memory
+pub fn Machine.release(edit self, id: ContainerId, at: Moment) {
+  require @tenants.has(id)
+
+  used = @used - @tenants[id].memory
+  @overload = @overload_after(used, @limit, at)
+  @used = used
+  _ = @tenants.swap_remove(id)
+}
+
+// Call this before a change is made, since an overload that begins records the state before it.
+fn Machine.overload_after(self, used: Int, limit: Int, at: Moment) -> Overload? {
+  if used <= limit { return none }
+  @overload else Overload { since: at, limit_before: @limit, arrivals_before: @arrivals }
+}
+
+fn Tenant.measure(edit self, memory: ByteCount, at: Moment) {
+  @lows.push(Reading { memory: @memory, until: at })
+  while @lows.last() is some(low) and low.memory >= memory { _ = @lows.pop() }
+  @memory = memory
+}
+
+// Returns how far the tenant's memory is above the lowest that it has been since `start`.
+pub fn Tenant.growth_since(self, start: Moment) -> Int {
+  lowest = @lows.get(@lows.partition_point(low => low.until < start)) else return 0
+  @memory - lowest.memory
 }

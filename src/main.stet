@@ -7,9 +7,12 @@ import ./cluster
 import ./events { BadLine, Entry, Source }
 import ./report
 
+type Window = Duration where it >= 0s, "can't be negative"
+
 // Traces evictions back to the arrivals and growth that caused them.
 data Options {
   files: List<cli.FileOrDash>,  // logs in JSON Lines (default: standard input)
+  window: Window = 1h,          // how far back growth is measured
   tenants_at: time.Timestamp?,  // list each machine's tenants at this time
   follow: Text?,                // list a container's predecessors and replacements
 } where tenants_at is none or follow is none, "give only one of --tenants-at and --follow"
@@ -47,7 +50,7 @@ fn report_error(exit_code: u8, message: Str) -> u8 {
 
 fn run(options: Options) -> Text {
   entries = read_logs(options.files)
-  history = cluster.replay(entries)
+  history = cluster.replay(entries, options.window)
   if history.stray_samples.first() is some(first) {
     count = history.stray_samples.size.with_noun("sample", "samples")
     io.print_error(
@@ -61,7 +64,7 @@ fn run(options: Options) -> Text {
 
   if options.tenants_at is some(at) {
     count = entries.partition_point(entry => entry.event.at() <= at.moment())
-    return report.tenants(cluster.replay(entries[..count]))
+    return report.tenants(cluster.replay(entries[..count], options.window))
   }
 
   "{entries.size.with_noun("event", "events")}\n"

@@ -1,0 +1,82 @@
+// Decides what used up a machine's memory.
+import ./machine { Machine, Overload, Tenant }
+import ./service { ContainerId }
+
+// `bytes` is what the container added, and `since` is when the machine went over its limit.
+pub data Culprit { id: ContainerId, bytes: Int, since: Moment }
+
+pub type Cause =
+  | arrival(Culprit)
+  | growth(Culprit)
+  | limit_cut(from: Int)
+  | shared(arrived: Int, grown: Int)  // Nothing was enough by itself.
+  | within_limit                      // The log doesn't show the machine running out.
+
+pub fn Cause.culprit(self) -> Culprit? {
+  match self {
+    :arrival(culprit) | :growth(culprit) => culprit
+    :limit_cut(_) | :shared(_, _) | :within_limit => none
+  }
+}
+
+// Call this just before an eviction, while the victim is still a tenant. Growth is measured from
+// `window` before the machine went over its limit.
+pub fn diagnose(machine: Machine, window: Duration) -> Cause {
+  overload = machine.overload else return :within_limit
+  if decisive_arrival(machine, overload) is some(culprit) { return :arrival(culprit) }
+  if machine.used <= overload.limit_before { return :limit_cut(overload.limit_before) }
+
+  start = overload.since - window
+  if decisive_growth(machine, overload, start) is some(culprit) { return :growth(culprit) }
+
+  var arrived = 0, grown = 0
+  for _, tenant in machine.tenants {
+    if did_not_fit(tenant, overload) {
+      arrived += tenant.memory
+    } else {
+      grown += tenant.growth_since(start)
+    }
+  }
+
+  :shared(arrived, grown)
+}
+
+// Whether the machine has been over its limit ever since this tenant arrived.
+fn did_not_fit(tenant: Tenant, overload: Overload) -> Bool {
+  tenant.arrival >= overload.arrivals_before
+}
+
+fn would_fit_without(machine: Machine, bytes: Int) -> Bool { machine.used - bytes <= machine.limit }
+
+// Returns the first arrival that didn't fit, and without which the rest would.
+fn decisive_arrival(machine: Machine, overload: Overload) -> Culprit? {
+  var first: Culprit? = none, first_arrival = 0
+  for id, tenant in machine.tenants {
+    if not did_not_fit(tenant, overload) or not would_fit_without(machine, tenant.memory) {
+      continue
+    }
+
+    if first is none or tenant.arrival < first_arrival {
+      first = Culprit { id, bytes: tenant.memory, since: overload.since }
+      first_arrival = tenant.arrival
+    }
+  }
+
+  first
+}
+
+// Returns the tenant that grew the most, if the machine would fit without that growth. A tie goes
+// to the later arrival.
+fn decisive_growth(machine: Machine, overload: Overload, start: Moment) -> Culprit? {
+  var largest: Culprit? = none, largest_rank = (0, 0)
+  for id, tenant in machine.tenants {
+    bytes = tenant.growth_since(start)
+    if not would_fit_without(machine, bytes) { continue }
+    if largest is none or (bytes, tenant.arrival) > largest_rank {
+      largest = Culprit { id, bytes, since: overload.since }
+      largest_rank = (bytes, tenant.arrival)
+    }
+  }
+
+  largest
+}

@@ -1,0 +1,73 @@
+import ./logs
+
+// The machine has room for 10, and its two old tenants use 7.
+const start = """
+  -90 limit m 10
+  -90 scale old 2
+  -90 scale new 2
+  -90 place old-1 m 5
+  -90 place old-2 m 2
+
+  """
+
+// Returns the cause of each eviction.
+fn causes(lines: [Str]) -> Text {
+  cluster = logs.replay(start + lines.join("\n"))
+  cluster.evictions
+    .map(eviction => match eviction.cause {
+      :arrival(culprit) => "arrival of {cluster.container(culprit.id).name} with {culprit.bytes}"
+      :growth(culprit) => "growth of {cluster.container(culprit.id).name} by {culprit.bytes}"
+      :limit_cut(from) => "cut from {from}"
+      :shared(arrived, grown) => "{arrived} arrived and {grown} grown"
+      :within_limit => "within limit"
+    })
+    .join(", ")
+}
+
+const evict = "9 kill old-2 evicted"
+
+test "an arrival that doesn't fit is blamed, and one that fits exactly isn't" {
+  expect causes(["1 place new-1 m 4", evict]) == "arrival of new-1 with 4"
+  expect causes(["1 place new-1 m 3", evict]) == "within limit"
+}
+
+test "a planned kill or a crash is no eviction, even on an overloaded machine" {
+  expect causes(["1 place new-1 m 9", "2 kill old-2 {each("upgrade", "scale_down", "crash")}"])
+    == ""
+}
+
+test "an arrival is blamed for each eviction that it takes to make room" {
+  expect causes(["1 place new-1 m 9", evict, "9 kill old-1 evicted"])
+    == "arrival of new-1 with 9, arrival of new-1 with 9"
+}
+
+test "an arrival isn't blamed if the machine is over its limit without it" {
+  expect causes(["1 sample old-1 9", "2 place new-1 m 6", evict]) == "6 arrived and 4 grown"
+  expect causes(["1 place new-1 m 4", "2 sample old-1 9", evict]) == "4 arrived and 4 grown"
+  expect causes(["1 place new-1 m 4", "2 place new-2 m 4", evict]) == "8 arrived and 0 grown"
+}
+
+test "of two arrivals that are each enough, the one that tipped the machine is blamed" {
+  expect causes(["1 place new-1 m 4", "2 place new-2 m 1", evict]) == "arrival of new-1 with 4"
+  expect causes(["1 place new-1 m 2", "2 place new-2 m 2", evict]) == "arrival of new-2 with 2"
+}
+
+test "an arrival that fitted isn't blamed for a neighbor's growth" {
+  expect causes(["1 place new-1 m 3", "2 sample old-1 6", evict]) == "growth of old-1 by 1"
+}
+
+test "a steady leak is blamed, and not the small rise that tipped the machine" {
+  expect causes(["1 sample old-1 6", "2 sample old-1 8", "3 sample old-2 3", evict])
+    == "growth of old-1 by 3"
+}
+
+test "growth counts from a tenant's lowest point in the window" {
+  expect causes(["1 sample old-1 1", "2 place new-1 m 4", "3 sample old-1 5", evict])
+    == "growth of old-1 by 4"
+  expect causes(["-57 sample old-1 8", "3 sample old-2 3", evict]) == "growth of old-1 by 3"
+  expect causes(["-58 sample old-1 8", "3 sample old-2 3", evict]) == "growth of old-2 by 1"
+}
+
+test "a lowered limit is blamed, and not what had fitted before it" {
+  expect causes(["1 sample old-1 8", "2 limit m 9", evict]) == "cut from 10"
+}
