@@ -14,7 +14,7 @@
 1. A container replaces at most one predecessor, from the same service, and nobody is replaced twice.
 2. Planned upgrades and deliberate scaling down never count as evictions.
 3. An arrival is blamed only if the machine would have been within its limit without it.
-4. Every eviction is reported exactly once, and a cascade joins two evictions only if the first
-   one's replacement is blamed for the second.
+4. Every eviction is reported exactly once, and one is said to have led to another only if its
+   victim's replacement is blamed for the other.
 5. A service's time below strength is exactly the time when it ran fewer containers than it wanted.
 6. A log that can't be read, or that contradicts itself, gets an error with its line and no report.
