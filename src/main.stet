@@ -67,7 +67,7 @@ fn run(options: Options) -> Text {
     return report.tenants(cluster.replay(entries[..count], options.window))
   }
 
-  "{entries.size.with_noun("event", "events")}\n"
+  report.overview(history)
 }
 
 fn main() -> u8 {

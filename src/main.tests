@@ -9,7 +9,8 @@ const limit_line = `{"event":"limit","at":"2027-01-08T10:00:00Z","machine":"m","
 test "files and standard input are read together" with scenarios {
   with_tool(() => {
     write_file("a", limit_line)
-    expect run_command("a -", input: limit_line) == CommandResult { stdout: "2 events\n" }
+    result = run_command("- a", input: logs.json_lines("1 place api-1 m 1\n0 scale api 1"))
+    expect result.stdout.starts_with("1 container of 1 service on 1 machine: 0 evicted")
   })
 }
 

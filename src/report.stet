@@ -2,8 +2,111 @@
 import printf
 import time
 import unicode
-import ./cluster { Cluster }
-import ./service { Container }
+import ./cascades { Group, Step }
+import ./cluster { Cluster, Eviction }
+import ./events { Reason }
+import ./service { Container, ContainerId }
+
+pub fn overview(cluster: Cluster) -> Text {
+  groups = cascades.group_evictions(cluster)
+  sections = [
+    summary(cluster),
+    section("CASCADES", cascade_list(cluster, groups)),
+    section("OTHER EVICTIONS", other_evictions(cluster, groups)),
+  ]
+
+  sections.join("\n")
+}
+
+fn section(title: Str, body: Str) -> Text {
+  "{title}\n{if body.is_empty() { "None.\n" } else { body }}"
+}
+
+fn summary(cluster: Cluster) -> Text {
+  containers = cluster.services.sum(service => service.containers.size)
+  deaths = Reason.all.map(reason => "{death_count(cluster, reason)} {reason.past_tense}")
+  "{containers.with_noun("container", "containers")}"
+    + " of {cluster.services.size.with_noun("service", "services")}"
+    + " on {cluster.machines.size.with_noun("machine", "machines")}: {deaths.join(", ")}\n"
+}
+
+fn death_count(cluster: Cluster, reason: Reason) -> Int {
+  cluster.services.sum(service => {
+    service.containers.count(container => container.death?.reason == reason)
+  })
+}
+
+fn cascade_list(cluster: Cluster, groups: [Group]) -> Text {
+  largest_first = groups.filter(group => group.is_cascade()).sorted_by(group => -group.steps.size)
+  var parts = List<Text>()
+  for index, group in largest_first {
+    var out = "Cascade {index + 1}: {cascade_extent(cluster, group.steps)}\n"
+    width = "{group.steps.size}".size + 2
+    for position, step in group.steps {
+      add_step(edit out, "{position + 1}".pad_start(width) + ". ", cluster, step)
+    }
+
+    parts.push(out)
+  }
+
+  parts.join("\n")
+}
+
+fn cascade_extent(cluster: Cluster, steps: [Step]) -> Text {
+  machines = Set.of(steps.map(step => cluster.container(step.eviction.victim).machine))
+  duration = steps[steps.size - 1].eviction.at - steps[0].eviction.at
+  "{steps.size} evictions on {machines.size.with_noun("machine", "machines")} in {span(duration)}"
+}
+
+fn other_evictions(cluster: Cluster, groups: [Group]) -> Text {
+  steps = groups.filter(group => not group.is_cascade()).flat_map(group => group.steps)
+  var out = ""
+  for step in steps.sorted_by(step => step.eviction.at) {
+    add_step(edit out, "  - ", cluster, step)
+  }
+
+  out
+}
+
+fn add_step(edit out: Text, bullet: Str, cluster: Cluster, step: Step) {
+  eviction = step.eviction
+  indent = " ".repeat(bullet.size)
+  out.add("{bullet}{instant(eviction.at)}  {label(cluster, eviction.victim)} evicted from ")
+  out.add("{cluster.container(eviction.victim).machine}, {usage(eviction.used, eviction.limit)}\n")
+  out.add("{indent}cause: {cause(cluster, step)}\n")
+  out.add("{indent}{outcome(cluster, eviction)}\n")
+}
+
+fn cause(cluster: Cluster, step: Step) -> Text {
+  moved = step.parent.map(parent => ", moved there by step {parent + 1}")
+  match step.eviction.cause {
+    :arrival(culprit) => "{label(cluster, culprit.id)} arrived with {size(culprit.bytes)}"
+      + (moved else origin(cluster, culprit.id))
+    :growth(culprit) => "{label(cluster, culprit.id)} grew by {size(culprit.bytes)}{moved else ""}"
+    :limit_cut(from) => "the machine's limit was lowered from {size(from)}"
+    :shared(arrived, grown) =>
+      "no one container; arrivals added {size(arrived)} and growth added {size(grown)}"
+    :within_limit => "unknown; the log doesn't show the machine over its limit"
+  }
+}
+
+// Says why a container was placed, where no step of the cascade explains it.
+fn origin(cluster: Cluster, id: ContainerId) -> Text {
+  index = cluster.container(id).predecessor else return ", as an added copy"
+  predecessor = cluster.container(ContainerId { ..id, index })
+  death = predecessor.death else panic("only a dead container is replaced")
+  ", replacing {predecessor.name} ({death.reason.past_tense})"
+}
+
+fn outcome(cluster: Cluster, eviction: Eviction) -> Text {
+  index = cluster.container(eviction.victim).successor else return "not replaced"
+  successor = cluster.container(ContainerId { ..eviction.victim, index })
+  "replaced by {successor.name} on {successor.machine} after {span(successor.placed_at - eviction.at)}"
+}
+
+fn label(cluster: Cluster, id: ContainerId) -> Text {
+  "{cluster.container(id).name} ({cluster.services[id.service].name})"
+}
 
 // Lists each machine's tenants, largest first.
 pub fn tenants(cluster: Cluster) -> Text {

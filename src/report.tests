@@ -1,0 +1,57 @@
+import ./logs
+
+const start = """
+  0 limit m 10
+  0 limit n 10
+  0 scale a 1
+  0 scale b 1
+  0 place a-1 m 4
+  0 place b-1 n 7
+
+  """
+
+fn overview_of(lines: [Str]) -> Text { overview(logs.replay(start + lines.join("\n"))) }
+
+test "a cascade says how it began, and how each step led to the next" {
+  expected = """
+    CASCADES
+    Cascade 1: 2 evictions on 2 machines in 3m0s
+      1. 2027-01-08T10:02:00Z  a-1 (a) evicted from m, 1 B over its 10 B
+         cause: b-2 (b) arrived with 7 B, as an added copy
+         replaced by a-2 on n after 1m0s
+      2. 2027-01-08T10:05:00Z  b-1 (b) evicted from n, 2 B over its 10 B
+         cause: a-2 (a) arrived with 5 B, moved there by step 1
+         not replaced
+
+    """
+  text = overview_of([
+    "1 scale b 2",
+    "1 place b-2 m 7",
+    "2 kill a-1 evicted",
+    "3 place a-2 n 5",
+    "5 kill b-1 evicted",
+  ])
+  expect text.contains(expected)
+  expect text.ends_with("OTHER EVICTIONS\nNone.\n")
+}
+
+test "an eviction outside any cascade is listed with its cause" {
+  (lines, cause) = each(
+    ("1 sample a-1 11", "a-1 (a) grew by 7 B"),
+    ("1 limit m 3", "the machine's limit was lowered from 10 B"),
+    ("1 place b-2 m 7\n2 kill b-1 upgrade", "b-2 (b) arrived with 7 B, replacing b-1 (upgraded)"),
+    (
+      "1 sample a-1 11\n2 place b-2 m 7",
+      "no one container; arrivals added 7 B and growth added 7 B",
+    ),
+    ("1 sample a-1 10", "unknown; the log doesn't show the machine over its limit"),
+  )
+  text = overview_of([lines, "3 kill a-1 evicted"])
+  expect text.contains("CASCADES\nNone.\n")
+  expect text.ends_with("\n    cause: {cause}\n    not replaced\n")
+}
+
+test "planned kills are counted apart from evictions" {
+  expect overview_of(["1 kill a-1 upgrade", "1 kill b-1 scale_down"]).lines()[0]
+    == "2 containers of 2 services on 2 machines: 0 evicted, 1 upgraded, 1 scaled down, 0 crashed"
+}
