@@ -5,13 +5,17 @@ import unicode
 import ./cascades { Group, Step }
 import ./cluster { Cluster, Eviction }
 import ./events { Reason }
+import ./offenders
 import ./service { Container, ContainerId }
+
+const max_machines_named = 5
 
 pub fn overview(cluster: Cluster) -> Text {
   groups = cascades.group_evictions(cluster)
   sections = [
     summary(cluster),
     section("CASCADES", cascade_list(cluster, groups)),
+    section("REPEAT OFFENDERS", offender_table(cluster)),
     section("OTHER EVICTIONS", other_evictions(cluster, groups)),
   ]
 
@@ -106,6 +110,34 @@ fn outcome(cluster: Cluster, eviction: Eviction) -> Text {
 
 fn label(cluster: Cluster, id: ContainerId) -> Text {
   "{cluster.container(id).name} ({cluster.services[id.service].name})"
+}
+
+fn offender_table(cluster: Cluster) -> Text {
+  found = offenders.repeat_offenders(cluster)
+  if found.is_empty() { return "" }
+
+  var rows: List<List<Text>> = [
+    ["", "service", "overloads", "evictions", "by arrival", "by growth", "machines"],
+  ]
+  for offender in found {
+    rows.push([
+      "",
+      offender.service,
+      "{offender.overloads.size}",
+      "{offender.evictions()}",
+      "{offender.evicted_by_arrival}",
+      "{offender.evicted_by_growth}",
+      short_list(offender.machines()),
+    ])
+  }
+
+  unicode.format_table(rows, [:left, :left, :right, :right, :right, :right])
+}
+
+fn short_list(machines: [Text]) -> Text {
+  named = machines.first_items(max_machines_named).join(", ")
+  rest = machines.size - max_machines_named
+  if rest > 0 { "{named} and {rest} more" } else { named }
 }
 
 // Lists each machine's tenants, largest first.

@@ -55,3 +55,18 @@ test "planned kills are counted apart from evictions" {
   expect overview_of(["1 kill a-1 upgrade", "1 kill b-1 scale_down"]).lines()[0]
     == "2 containers of 2 services on 2 machines: 0 evicted, 1 upgraded, 1 scaled down, 0 crashed"
 }
+
+test "a repeat offender's row names the first machines that it overloaded" {
+  var lines: List<Text> = []
+  for n in 1..=7 {
+    lines.push("{n} limit m{n} 1\n{n} place a-x m{n} 2\n{n} kill a-x evicted")
+  }
+
+  expected = """
+    REPEAT OFFENDERS
+      service  overloads  evictions  by arrival  by growth  machines
+      a                7          7           7          0  m1, m2, m3, m4, m5 and 2 more
+
+    """
+  expect overview_of([lines.join("\n")]).contains(expected)
+}
