@@ -10,7 +10,8 @@ data Running { id: ContainerId, machine: Size }
 pub data Eviction { at: Moment, victim: ContainerId, used: Int, limit: Int, cause: Cause }
 
 pub type Cluster {
-  pub readonly window: Duration,  // How far back growth is measured.
+  pub readonly window: Duration,              // How far back growth is measured.
+  pub readonly end: Moment = Moment.epoch(),  // The time of the last event, if there is one.
   pub readonly services: List<Service> = [],
   pub readonly machines: List<Machine> = [],
   pub readonly evictions: List<Eviction> = [],
@@ -45,6 +46,7 @@ pub fn Cluster.container(self, id: ContainerId) -> read Container {
 }
 
 fn Cluster.apply(edit self, event: Event, source: Source) {
+  @end = event.at()
   match event {
     :limit(limit) => @set_limit(limit)
     :scale(scale) => @scale(scale)
@@ -63,7 +65,7 @@ fn Cluster.set_limit(edit self, limit: Limit) {
 fn Cluster.scale(edit self, scale: Scale) {
   index = @service_by_name.get_or_insert(scale.service, @services.size)
   if index == @services.size { @services.push(Service(scale.service)) }
-  @services[index].scale(scale.replicas)
+  @services[index].scale(scale.replicas, scale.at)
 }
 
 fn Cluster.place(edit self, place: Place) {

@@ -6,7 +6,7 @@ import ./cascades { Group, Step }
 import ./cluster { Cluster, Eviction }
 import ./events { Reason }
 import ./offenders
-import ./service { Container, ContainerId }
+import ./service { Container, ContainerId, Service }
 
 const max_machines_named = 5
 
@@ -16,6 +16,7 @@ pub fn overview(cluster: Cluster) -> Text {
     summary(cluster),
     section("CASCADES", cascade_list(cluster, groups)),
     section("REPEAT OFFENDERS", offender_table(cluster)),
+    section("TIME BELOW STRENGTH", strength_table(cluster)),
     section("OTHER EVICTIONS", other_evictions(cluster, groups)),
   ]
 
@@ -138,6 +139,41 @@ fn short_list(machines: [Text]) -> Text {
   named = machines.first_items(max_machines_named).join(", ")
   rest = machines.size - max_machines_named
   if rest > 0 { "{named} and {rest} more" } else { named }
+}
+
+data Strength { service: read Service, below: Duration, spells: Int, longest: Duration }
+
+fn strength(service: Service, end: Moment) -> Strength {
+  spells = service.shortages.spells(end)
+  var below = 0s, longest = 0s
+  for spell in spells {
+    below += spell.length()
+    longest = max(longest, spell.length())
+  }
+
+  Strength { service, below, spells: spells.size, longest }
+}
+
+fn strength_table(cluster: Cluster) -> Text {
+  if cluster.services.is_empty() { return "" }
+
+  var strengths = List<Strength>()
+  for service in cluster.services { strengths.push(strength(service, cluster.end)) }
+  strengths.sort_by(row => (-row.below, row.service.name[..]))
+
+  var rows: List<List<Text>> = [["", "service", "total", "spells", "longest", "at the end"]]
+  for row in strengths {
+    rows.push([
+      "",
+      row.service.name,
+      span(row.below),
+      "{row.spells}",
+      span(row.longest),
+      "{row.service.running} of {row.service.wanted} running",
+    ])
+  }
+
+  unicode.format_table(rows, [:left, :left, :right, :right, :right])
 }
 
 // Lists each machine's tenants, largest first.

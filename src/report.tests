@@ -70,3 +70,19 @@ test "a repeat offender's row names the first machines that it overloaded" {
     """
   expect overview_of([lines.join("\n")]).contains(expected)
 }
+
+test "every service's time below strength is listed, longest first" {
+  expected = """
+    TIME BELOW STRENGTH
+      service  total  spells  longest  at the end
+      b         5m0s       2     3m0s  0 of 1 running
+      a           0s       0       0s  1 of 1 running
+
+    """
+  text = overview_of(["1 kill b-1 crash", "4 place b-2 n 1", "7 kill b-2 crash", "9 sample a-1 1"])
+  expect text.contains(expected)
+}
+
+test "an empty log has nothing in any section" {
+  expect overview(logs.replay("")).count("None.\n") == 4
+}

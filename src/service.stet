@@ -1,6 +1,7 @@
 // A service's containers, and which of them replaced which.
 import sorted { SortedSet }
 import ./events { Reason, Replicas }
+import ./shortages { Shortages }
 
 // Positions in the cluster's list of services, and in that service's list of containers.
 pub data ContainerId { service: Size, index: Size }
@@ -23,6 +24,7 @@ pub type Service {
   pub readonly containers: List<Container> = [],
   pub readonly wanted: Replicas = 0,
   pub readonly running: Int = 0,
+  pub readonly shortages: Shortages = Shortages(),
   // Dead containers that await a replacement, in the order that they died. There are never more
   // than the service is short by, so a later scale-up isn't mistaken for a replacement.
   vacancies: Deque<Size> = Deque(),
@@ -33,8 +35,9 @@ pub type Service {
 
 pub fn Service.new(name: Str) -> Service { Service { name } }
 
-pub fn Service.scale(edit self, replicas: Replicas) {
+pub fn Service.scale(edit self, replicas: Replicas, at: Moment) {
   @wanted = replicas
+  @shortages.record(at, @running < @wanted)
   while @vacancies.size > max(@wanted - @running, 0) { @vacancies.pop_back() }
   while @spares.size() > max(@running - @wanted, 0) { _ = @spares.pop_first() }
 }
@@ -44,6 +47,7 @@ pub fn Service.place(edit self, name: Str, machine: Str, at: Moment) -> Size {
   index = @containers.size
   @containers.push(Container { name, machine, placed_at: at })
   @running += 1
+  @shortages.record(at, @running < @wanted)
   if @vacancies.pop_front() is some(predecessor) {
     join(edit @containers, predecessor, index)
   } else if @running > @wanted {
@@ -58,6 +62,7 @@ pub fn Service.kill(edit self, index: Size, death: Death) {
 
   @containers[index].death = death
   @running -= 1
+  @shortages.record(death.at, @running < @wanted)
   if @spares.remove(index) { return }
 
   if @spares.pop_first() is some(spare) {

@@ -3,7 +3,7 @@ fn minute(count: Int) -> Moment { Moment.epoch() + 1m * count }
 // Returns a service at full strength, whose containers were placed at minute 0.
 fn service_of(replicas: Replicas) -> Service {
   var service = Service("api")
-  service.scale(replicas)
+  service.scale(replicas, minute(0))
   for _ in 0..replicas { service.place_at(0) }
   service
 }
@@ -43,17 +43,17 @@ test "scaling down cancels the newest vacancies, so a later scale-up replaces no
   var service = service_of(3)
   service.kill_at(1, 0, :evicted)
   service.kill_at(2, 1, :evicted)
-  service.scale(2)
-  service.scale(3)
+  service.scale(2, minute(2))
+  service.scale(3, minute(2))
   for at in 3..5 { service.place_at(at) }
   expect service.joins() == [(0, 3)]
 }
 
 test "an eviction that leaves the service at strength opens no vacancy" {
   var service = service_of(2)
-  service.scale(1)
+  service.scale(1, minute(1))
   service.kill_at(1, 0, :evicted)
-  service.scale(2)
+  service.scale(2, minute(2))
   service.place_at(2)
   expect service.joins().is_empty()
 }
@@ -78,7 +78,7 @@ test "a spare replaces an evicted container only if it was placed in the same in
 test "a spare that dies, or that a scale-up makes regular, replaces nobody" {
   var service = service_of(1)
   service.place_at(1)
-  if each(true, false) { service.kill_at(2, 1, :upgrade) } else { service.scale(2) }
+  if each(true, false) { service.kill_at(2, 1, :upgrade) } else { service.scale(2, minute(2)) }
   service.kill_at(3, 0, :upgrade)
   service.place_at(4)
   expect service.joins() == [(0, 2)]
