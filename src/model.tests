@@ -1,0 +1,199 @@
+// Checks the rules on random logs, against a slow model that keeps a full picture of the cluster
+// after every event. The model calls none of the program's code.
+import random
+import ./cascades
+import ./cluster { Cluster }
+import ./logs
+import ./report
+
+const minutes = 40
+const minute_length = 10  // Each of the model's minutes is this many in the log.
+const window = 6          // One hour, in the model's minutes.
+
+data Pod { name: Text, service: Int, machine: Int, memory: Int, born: Int }
+data Picture { minute: Int, limits: [Int; 3], wanted: [Int; 2], pods: List<Pod> }
+
+// `evictions` has each victim and its cause.
+data World { pictures: List<Picture>, script: List<Text>, evictions: List<Text> }
+
+fn Picture.used(self, machine: Int) -> Int {
+  @pods.filter(pod => pod.machine == machine).sum(pod => pod.memory)
+}
+
+fn Picture.is_short(self, service: Int) -> Bool {
+  @pods.count(pod => pod.service == service) < @wanted[service]
+}
+
+fn World.add(edit self, picture: Picture, line: Str) {
+  @pictures.push(picture)
+  @script.push("{picture.minute * minute_length} {line}")
+}
+
+fn random_world(seed: u64) -> World {
+  var rng = random.new(seed)
+  var now = Picture { minute: 0, limits: [12; 3], wanted: [3; 2], pods: [] }
+  var world = World { pictures: [], script: [], evictions: [] }
+  for machine in 0..3 { world.add(now, "limit m{machine} 12") }
+  for service in 0..2 { world.add(now, "scale s{service} 3") }
+
+  for minute in 0..=minutes {
+    now.minute = minute
+    if rng.below(10) == 0 {
+      machine = rng.below(3)
+      now.limits[machine] = 8 + rng.below(8)
+      world.add(now, "limit m{machine} {now.limits[machine]}")
+    }
+
+    service = rng.below(2)
+    if rng.below(6) == 0 { now.wanted[service] = rng.below(6) }
+    world.add(now, "scale s{service} {now.wanted[service]}")
+    for _ in 0..rng.below(5) { world.random_event(edit now, edit rng) }
+  }
+
+  world
+}
+
+fn World.random_event(edit self, edit now: Picture, edit rng: random.Rng) {
+  if rng.below(10) >= now.pods.size {
+    service = rng.below(2)
+    born = @pictures.size
+    pod = Pod {
+      name: "s{service}-{born}",
+      service,
+      machine: rng.below(3),
+      memory: rng.below(9),
+      born,
+    }
+
+    now.pods.push(pod)
+    return @add(now, "place {pod.name} m{pod.machine} {pod.memory}")
+  }
+
+  index = rng.below(now.pods.size)
+  if rng.below(2) == 0 {
+    now.pods[index].memory = rng.below(9)
+    return @add(now, "sample {now.pods[index].name} {now.pods[index].memory}")
+  }
+
+  pod = now.pods.remove(index)
+  reason = ["evicted", "evicted", "evicted", "upgrade", "scale_down", "crash"][rng.below(6)]
+  if reason == "evicted" {
+    @evictions.push("{pod.name}: {cause(@pictures, pod.machine)}")
+  }
+
+  @add(now, "kill {pod.name} {reason}")
+}
+
+fn cause(pictures: [Picture], machine: Int) -> Text {
+  now = pictures[pictures.size - 1]
+  excess = now.used(machine) - now.limits[machine]
+  if excess <= 0 { return "unknown" }
+
+  last_fit = pictures.find_last_where(picture => picture.used(machine) <= picture.limits[machine])
+    else panic("a machine starts empty")
+  tenants = now.pods.filter(pod => pod.machine == machine)
+  if tenants.first_where(pod => pod.born > last_fit and pod.memory >= excess) is some(pod) {
+    return "arrival {pod.name} {pod.memory}"
+  }
+
+  if now.used(machine) <= pictures[last_fit].limits[machine] { return "limit" }
+
+  start = pictures[last_fit + 1].minute - window
+  top = tenants.max_by(pod => (growth(pictures, pod, start), pod.born))
+    else panic("an overloaded machine has a tenant")
+  grown = growth(pictures, top, start)
+  if grown >= excess { "growth {top.name} {grown}" } else { "shared" }
+}
+
+fn growth(pictures: [Picture], pod: Pod, start: Int) -> Int {
+  var lowest = pod.memory
+  for index, picture in pictures {
+    if pictures.get(index + 1) is some(next) and next.minute < start { continue }
+    for past in picture.pods {
+      if past.name == pod.name { lowest = min(lowest, past.memory) }
+    }
+  }
+
+  pod.memory - lowest
+}
+
+fn World.replay(self) -> Cluster { logs.replay(@script.join("\n")) }
+
+test "the evictions and their causes match the model's" (seed: u64) {
+  world = random_world(seed)
+  found = world.replay()
+  expect world.evictions == found.evictions.map(eviction => {
+    why: Text = match eviction.cause {
+      :arrival(culprit) => "arrival {found.container(culprit.id).name} {culprit.bytes}"
+      :growth(culprit) => "growth {found.container(culprit.id).name} {culprit.bytes}"
+      :limit_cut(_) => "limit"
+      :shared(_, _) => "shared"
+      :within_limit => "unknown"
+    }
+
+    "{found.container(eviction.victim).name}: {why}"
+  })
+}
+
+test "time below strength matches a count of the minutes" (seed: u64) {
+  world = random_world(seed)
+  found = world.replay()
+  for service in 0..2 {
+    var short_minutes = 0
+    for minute in 0..minutes {
+      picture = world.pictures.last_where(picture => picture.minute == minute)
+        else panic("every minute has an event")
+      if picture.is_short(service) { short_minutes += 1 }
+    }
+
+    spells = found.services[service].shortages.spells(found.end)
+    expect spells.sum(spell => spell.length() / 1m) == short_minutes * minute_length
+  }
+}
+
+test "a predecessor is dead, wasn't scaled down, and is replaced once" (seed: u64) {
+  for service in random_world(seed).replay().services {
+    var replaced = Set<Int>()
+    for container in service.containers {
+      index = container.predecessor else continue
+      predecessor = service.containers[index]
+      expect replaced.add(index)
+      expect predecessor.name.starts_with(service.name) and container.name.starts_with(service.name)
+      death = predecessor.death else panic("{predecessor.name} is still running")
+      expect death.reason != :scale_down
+      expect death.reason == :upgrade or death.at <= container.placed_at
+    }
+  }
+}
+
+test "each eviction is reported once, after the one whose replacement caused it" (seed: u64) {
+  found = random_world(seed).replay()
+  text = report.overview(found)
+  expect text.count(" evicted from ") == found.evictions.size
+  for eviction in found.evictions {
+    name = found.container(eviction.victim).name
+    expect text.count("Z  {name} (") == 1
+  }
+
+  for group in cascades.group_evictions(found) {
+    for position, step in group.steps {
+      parent = step.parent else continue
+      culprit = step.eviction.cause.culprit() else panic("a linked step has a culprit")
+      victim = group.steps[parent].eviction.victim
+      expect parent < position and victim.service == culprit.id.service
+      expect found.container(victim).successor == culprit.id.index
+    }
+  }
+}
+
+test "the random logs have every kind of cause, and cascades" {
+  var causes = "", cascade_count = 0
+  for seed in 0..20 {
+    world = random_world(u64(seed))
+    causes.add(world.evictions.join(" "))
+    cascade_count += cascades.group_evictions(world.replay()).count(group => group.is_cascade())
+  }
+
+  expect ["arrival", "growth", "limit", "shared", "unknown"].all(word => causes.contains(word))
+  expect cascade_count >= 5
+}
