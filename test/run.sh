@@ -18,6 +18,21 @@ expect_text() {
   grep -qF -- "$2" "$1" || { echo "expected '$2' in $1, but got: $(cat "$1")"; exit 1; }
 }
 
+demo=$(dirname "$0")/../demo
+expect_exit 0 "$PROGRAM" "$demo/churn.jsonl"
+diff "$demo/churn.txt" out
+
+# Each kind of event may come in a file of its own.
+for kind in limit scale place sample kill; do
+  grep "\"event\":\"$kind\"" "$demo/churn.jsonl" > "$kind"
+done
+expect_exit 0 "$PROGRAM" place sample kill scale - < limit
+diff "$demo/churn.txt" out
+
+# The indexer grew 8 minutes after its move, so a shorter window takes it out of the cascade.
+expect_exit 0 "$PROGRAM" "$demo/churn.jsonl" --window 5m
+expect_text out 'Cascade 1: 2 evictions'
+
 echo 'not JSON' > damaged
 expect_exit 1 "$PROGRAM" damaged
 expect_text err 'damaged:1:'

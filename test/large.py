@@ -1,0 +1,62 @@
+#!/usr/bin/env python3
+"""Runs the built program on a shuffled log of a million events, with one very long cascade."""
+import datetime
+import os
+import random
+import subprocess
+import sys
+
+HOPS = int(sys.argv[1]) if len(sys.argv) > 1 else 50_000
+MACHINES = 100
+RESIDENTS = 30  # on each machine
+SAMPLES = 17  # between two hops
+START = datetime.datetime(2027, 1, 1)
+
+lines = []
+
+
+def event(second, kind, fields):
+    at = (START + datetime.timedelta(seconds=second)).isoformat()
+    lines.append(f'{{"at":"{at}Z","event":"{kind}",{fields}}}\n')
+
+
+def place(second, service, number, machine, memory):
+    event(second, "place", f'"container":"{service}-{number}","service":"{service}",'
+                           f'"machine":"m{machine}","memory":"{memory}"')
+
+
+rng = random.Random(1)
+residents = MACHINES * RESIDENTS
+event(0, "scale", f'"service":"web","replicas":{residents}')
+event(0, "scale", '"service":"hog","replicas":1')
+for machine in range(MACHINES):
+    event(0, "limit", f'"machine":"m{machine}","memory":"8Gi"')
+for number in range(residents):
+    place(0, "web", number, number % MACHINES, "100Mi")
+
+# The hog fits nowhere, so it's evicted from each machine in turn.
+for hop in range(HOPS):
+    second = hop * 10
+    place(second, "hog", hop, hop % MACHINES, "7Gi")
+    event(second + 9, "kill", f'"container":"hog-{hop}","reason":"evicted"')
+    for _ in range(SAMPLES):
+        memory = rng.randrange(100 << 20, 200 << 20)
+        event(second + 5, "sample", f'"container":"web-{rng.randrange(residents)}","memory":{memory}')
+
+rng.shuffle(lines)
+with open("large.jsonl", "w") as log:
+    log.writelines(lines)
+
+
+def run(*options):
+    result = subprocess.run([os.environ["PROGRAM"], "large.jsonl", *options],
+                            capture_output=True, text=True, check=True)
+    assert result.stderr == "", result.stderr
+    return result.stdout
+
+
+report = run()
+assert f"Cascade 1: {HOPS} evictions on {MACHINES} machines" in report
+assert report.count("moved there by step") == HOPS - 1
+assert len(run("--follow", "hog-7").splitlines()) == 1 + HOPS
+assert len(run("--tenants-at", "2027-01-02T00:00:00Z").splitlines()) == MACHINES + residents + 1
