@@ -22,6 +22,26 @@ pub fn Cause.culprit(self) -> Culprit? {
 // Call this just before an eviction, while the victim is still a tenant. Growth is measured from
 // `window` before the machine went over its limit.
 pub fn diagnose(machine: Machine, window: Duration) -> Cause {
+  // An arrival is blamed only if the machine is over its limit, and the other tenants would fit.
+  claim if result is :arrival(culprit) {
+    machine.tenants.has(culprit.id)
+      and total(machine) > machine.limit
+      and total(machine) - machine.tenants[culprit.id].memory <= machine.limit
+  }
+
+  // And one is blamed whenever that's so of a tenant that didn't fit.
+  claim if machine.overload is some(overload) {
+    every _, tenant in machine.tenants {
+      if tenant.arrival >= overload.arrivals_before
+          and total(machine) - tenant.memory <= machine.limit {
+        result is :arrival(_)
+      }
+    }
+  }
+
+  // Nothing is blamed on a machine that has room.
+  claim (result is :within_limit) == (total(machine) <= machine.limit)
+
   overload = machine.overload else return :within_limit
   if decisive_arrival(machine, overload) is some(culprit) { return :arrival(culprit) }
   if machine.used <= overload.limit_before { return :limit_cut(overload.limit_before) }
@@ -40,6 +60,8 @@ pub fn diagnose(machine: Machine, window: Duration) -> Cause {
 
   :shared(arrived, grown)
 }
+
+spec fn total(machine: Machine) -> Int { machine.tenants.values().sum(tenant => tenant.memory) }
 
 // Whether the machine has been over its limit ever since this tenant arrived.
 fn did_not_fit(tenant: Tenant, overload: Overload) -> Bool {

@@ -21,11 +21,23 @@ pub type Cluster {
   machine_by_name: Map<Text, Size> = Map(),
   running_by_name: Map<Text, Running> = Map(),
 }
+  claim every name, index in @service_by_name {
+    index < @services.size and @services[index].name == name
+  }
+  claim every eviction in @evictions {
+    if eviction.cause is :arrival(culprit) {
+      eviction.used - culprit.bytes <= eviction.limit < eviction.used
+    }
+  }
 
 data Contradiction { problem: Text }
 
 // The entries have to be sorted by time.
 pub fn replay(entries: [Entry], window: Duration) -> Cluster {
+  claim if succeeds {
+    result.evictions.size == entries.count(entry => is_eviction(entry.event))
+  }
+
   var cluster = Cluster { window }
   for entry in entries {
     cluster.apply(entry.event, entry.source) catch e {
@@ -41,11 +53,17 @@ pub fn replay(entries: [Entry], window: Duration) -> Cluster {
   cluster
 }
 
+spec fn is_eviction(event: Event) -> Bool { event is :kill(kill) and kill.reason is :evicted }
+
 pub fn Cluster.container(self, id: ContainerId) -> read Container {
   @services[id.service].containers[id.index]
 }
 
 fn Cluster.apply(edit self, event: Event, source: Source) {
+  // Upgrades and scaling down never count as evictions, and nor does any other kind of event.
+  claim if not is_eviction(event) { @evictions == old @evictions }
+  claim if succeeds and is_eviction(event) { @evictions.size == old @evictions.size + 1 }
+
   @end = event.at()
   match event {
     :limit(limit) => @set_limit(limit)
@@ -69,6 +87,13 @@ fn Cluster.scale(edit self, scale: Scale) {
 }
 
 fn Cluster.place(edit self, place: Place) {
+  // A container joins the service that the log names, which is the only one that it can link to.
+  claim if succeeds {
+    @running_by_name.get(place.container) is some(running)
+      and @services[running.id.service].name == place.service
+      and @container(running.id).name == place.container
+  }
+
   if @running_by_name.has(place.container) {
     fail Contradiction { problem: "container {place.container} is already running" }
   }

@@ -1,5 +1,4 @@
 // A service's containers, and which of them replaced which.
-import sorted { SortedSet }
 import ./events { Reason, Replicas }
 import ./shortages { Shortages }
 
@@ -28,30 +27,70 @@ pub type Service {
   // Dead containers that await a replacement, in the order that they died. There are never more
   // than the service is short by, so a later scale-up isn't mistaken for a replacement.
   vacancies: Deque<Size> = Deque(),
-  // Containers that were placed above strength, as in an upgrade that starts the new copy first.
-  // There are never more than the service is over by.
-  spares: SortedSet<Size> = SortedSet(),
+  // Spares were placed above strength, as in an upgrade that starts the new copy first. They're
+  // the running containers from `spares_from` on, and never more than the service is over by.
+  spares_from: Size = 0,
+  spare_count: Int = 0,
+}
+  // The links agree in both directions, so nobody replaces two containers or is replaced twice.
+  claim every index, container in @containers {
+    if container.predecessor is some(predecessor) {
+      predecessor < @containers.size and @containers[predecessor].successor == index
+    }
+  }
+  claim every index, container in @containers {
+    if container.successor is some(successor) {
+      successor < @containers.size and @containers[successor].predecessor == index
+    }
+  }
+  // A container that's still running, or that was scaled down, is never shown as replaced.
+  claim every container in @containers { container.successor is none or is_replaceable(container) }
+  claim every i in 0..@vacancies.size { awaits_replacement(@containers, @vacancies[i]) }
+  claim @vacancies.size <= max(@wanted - @running, 0)
+  claim every i in 0..@vacancies.size {
+    every j in 0..i { @vacancies[i] != @vacancies[j] }
+  }
+  claim every index in @spares_from..@containers.size { @containers[index].predecessor is none }
+  claim @running == @containers.count(container => container.death is none)
+
+spec fn is_replaceable(container: Container) -> Bool {
+  container.death is some(death) and death.reason != :scale_down
+}
+
+spec fn awaits_replacement(containers: [Container], index: Size) -> Bool {
+  index < containers.size
+    and is_replaceable(containers[index])
+    and containers[index].successor is none
 }
 
 pub fn Service.new(name: Str) -> Service { Service { name } }
 
 pub fn Service.scale(edit self, replicas: Replicas, at: Moment) {
+  while @vacancies.size > max(replicas - @running, 0) { @vacancies.pop_back() }
   @wanted = replicas
   @shortages.record(at, @running < @wanted)
-  while @vacancies.size > max(@wanted - @running, 0) { @vacancies.pop_back() }
-  while @spares.size() > max(@running - @wanted, 0) { _ = @spares.pop_first() }
+  while @spare_count > max(@running - @wanted, 0) { _ = @promote_spare() }
 }
 
 // Adds a container, which fills the oldest vacancy if there is one, and returns its position.
 pub fn Service.place(edit self, name: Str, machine: Str, at: Moment) -> Size {
+  claim result == old @containers.size and @containers.size == result + 1
+  claim @containers[result].predecessor == (old @vacancies).first()
+
   index = @containers.size
   @containers.push(Container { name, machine, placed_at: at })
   @running += 1
   @shortages.record(at, @running < @wanted)
-  if @vacancies.pop_front() is some(predecessor) {
+  if @running > @wanted { @spare_count += 1 } else { @spares_from = @containers.size }
+  prove every i in 0..@vacancies.size { awaits_replacement(@containers, @vacancies[i]) }
+  if @vacancies.first() is some(predecessor) {
     join(edit @containers, predecessor, index)
-  } else if @running > @wanted {
-    _ = @spares.add(index)
+    prove every i in 1..@vacancies.size { @vacancies[i] != predecessor }
+    prove every i in 1..@vacancies.size { awaits_replacement(@containers, @vacancies[i]) }
+    spec before = @vacancies
+    @vacancies.pop_front()
+    prove every i in 0..@vacancies.size { @vacancies[i] == before[i + 1] }
+    prove every i in 0..@vacancies.size { awaits_replacement(@containers, @vacancies[i]) }
   }
 
   index
@@ -63,13 +102,23 @@ pub fn Service.kill(edit self, index: Size, death: Death) {
   @containers[index].death = death
   @running -= 1
   @shortages.record(death.at, @running < @wanted)
-  if @spares.remove(index) { return }
-
-  if @spares.pop_first() is some(spare) {
+  if index >= @spares_from {
+    @spare_count -= 1
+  } else if @spare_count > 0 {
+    spare = @promote_spare()
     if was_placed_for(@containers[spare], death) { join(edit @containers, index, spare) }
   } else if death.reason != :scale_down and @vacancies.size < @wanted - @running {
     @vacancies.push_back(index)
   }
+}
+
+// Makes the oldest spare a regular container, and returns its position.
+fn Service.promote_spare(edit self) -> Size {
+  var spare = @spares_from
+  while @containers[spare].death is not none { spare += 1 }
+  @spares_from = spare + 1
+  @spare_count -= 1
+  spare
 }
 
 // Returns the positions of a container and of each one that took over from it, in turn.
