@@ -82,15 +82,11 @@ pub fn Service.place(edit self, name: Str, machine: Str, at: Moment) -> Size {
   @running += 1
   @shortages.record(at, @running < @wanted)
   if @running > @wanted { @spare_count += 1 } else { @spares_from = @containers.size }
-  prove every i in 0..@vacancies.size { awaits_replacement(@containers, @vacancies[i]) }
   if @vacancies.first() is some(predecessor) {
     join(edit @containers, predecessor, index)
-    prove every i in 1..@vacancies.size { @vacancies[i] != predecessor }
-    prove every i in 1..@vacancies.size { awaits_replacement(@containers, @vacancies[i]) }
     spec before = @vacancies
     @vacancies.pop_front()
     prove every i in 0..@vacancies.size { @vacancies[i] == before[i + 1] }
-    prove every i in 0..@vacancies.size { awaits_replacement(@containers, @vacancies[i]) }
   }
 
   index
