@@ -151,6 +151,48 @@ test "time below strength matches a count of the minutes" (seed: u64) {
   }
 }
 
+// Returns "predecessor>successor" for each replacement in a service.
+fn joins(world: World, service: Int) -> Set<Text> {
+  var found = Set<Text>(), waiting = List<Text>(), spares = List<Pod>()
+  for index in 1..world.pictures.size {
+    now = world.pictures[index]
+    surplus = now.pods.count(pod => pod.service == service) - now.wanted[service]
+    words = world.script[index].words().list()
+    if not words[2].starts_with("s{service}") { continue }
+
+    if words[1] == "place" {
+      if not waiting.is_empty() { _ = found.add("{waiting.remove(0)}>{words[2]}") }
+      if surplus > 0 { spares.push(now.pods[now.pods.size - 1]) }
+    } else if words[1] == "kill" {
+      if spares.any(pod => pod.name == words[2]) {
+        spares.retain(pod => pod.name != words[2])
+      } else if not spares.is_empty() {
+        spare = spares.remove(0)
+        is_timely = words[3] == "upgrade" or world.pictures[spare.born].minute == now.minute
+        if is_timely and words[3] != "scale_down" { _ = found.add("{words[2]}>{spare.name}") }
+      } else if words[3] != "scale_down" {
+        waiting.push(words[2])
+      }
+    }
+
+    waiting.truncate(max(-surplus, 0))
+    spares = copy spares.last_items(max(surplus, 0))
+  }
+
+  found
+}
+
+test "the replacements match the model's" (seed: u64) {
+  world = random_world(seed)
+  for index, service in world.replay().services {
+    found = service.containers.filter_map(container => {
+      "{container.name}>{service.containers[try container.successor].name}"
+    })
+
+    expect Set.of(found) == joins(world, index)
+  }
+}
+
 test "a predecessor is dead, wasn't scaled down, and is replaced once" (seed: u64) {
   for service in random_world(seed).replay().services {
     var replaced = Set<Int>()
