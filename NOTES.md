@@ -18,3 +18,25 @@
    victim's replacement is blamed for the other.
 5. A service's time below strength is exactly the time when it ran fewer containers than it wanted.
 6. A log that can't be read, or that contradicts itself, gets an error with its line and no report.
+
+## Other rules
+- A sample of a container that isn't running is skipped, with one warning on standard error for all
+  of them. A kill of one, or a placement of one that is running, is an error.
+- A container's name can be used again once it's dead. Names can't be blank or hold control
+  characters. Unknown fields and blank lines are skipped, and times are kept to the microsecond.
+- Scaling down cancels the newest vacancies. A placement that fills none is "an added copy".
+- A container that's placed above strength is a spare. When an older one dies, the oldest spare takes
+  its place, and no vacancy opens. The spare counts as its replacement only after an upgrade, or after
+  an eviction or a crash in the very instant that it was placed.
+- An arrival "didn't fit" if the machine has been over its limit ever since, and it's judged by its
+  memory at the eviction. Of several that are each enough, the first is blamed. A tie in growth goes to
+  the later arrival.
+- A container can be blamed for its own eviction, which counts against its service as an offender.
+- Evictions that are blamed on one container in one overload share a cascade. They're a cascade only
+  if one led to a further eviction, and are otherwise under "other evictions".
+- Cascades are listed largest first, offenders by their overloads, and services by their time below
+  strength. An offender's row names its first five machines.
+- Time below strength includes first starts, scale-ups and gaps in upgrades. A shortage or a recovery
+  that lasts no time neither makes a spell nor splits one.
+- `--follow` and `--tenants-at` print in place of the report, and can't be combined. Both check the
+  whole log first.
