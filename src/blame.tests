@@ -11,8 +11,8 @@ const start = """
   """
 
 // Returns the cause of each eviction.
-fn causes(lines: [Str]) -> Text {
-  cluster = logs.replay(start + lines.join("\n"))
+fn causes(lines: [Str], window: Duration = 1h) -> Text {
+  cluster = logs.replay(start + lines.join("\n"), window)
   cluster.evictions
     .map(eviction => match eviction.cause {
       :arrival(culprit) => "arrival of {cluster.container(culprit.id).name} with {culprit.bytes}"
@@ -66,6 +66,13 @@ test "growth counts from a tenant's lowest point in the window" {
     == "growth of old-1 by 4"
   expect causes(["-57 sample old-1 8", "3 sample old-2 3", evict]) == "growth of old-1 by 3"
   expect causes(["-58 sample old-1 8", "3 sample old-2 3", evict]) == "growth of old-2 by 1"
+}
+
+test "the window may be shorter or longer than an hour" {
+  recent = ["1 sample old-1 8", "3 sample old-2 3", evict]
+  expect causes(recent, 2m) == "growth of old-1 by 3"
+  expect causes(recent, each(0s, 2m - 1us)) == "growth of old-2 by 1"
+  expect causes(["-80 sample old-1 8", "3 sample old-2 3", evict], 83m) == "growth of old-1 by 3"
 }
 
 test "a lowered limit is blamed, and not what had fitted before it" {

@@ -36,7 +36,7 @@ fn json_line(line: Str) -> Text {
 // Returns the time that many minutes after 2027-01-08T10:00:00Z.
 pub fn minute(count: Int) -> Moment { Moment.from_seconds(1_799_402_400) + 1m * count }
 
-pub fn replay(script: Str) -> Cluster {
+pub fn replay(script: Str, window: Duration = 1h) -> Cluster {
   var entries = List<Entry>()
   for index, line in json_lines(script).lines() {
     source = Source { file: 0, line: index + 1 }
@@ -44,5 +44,5 @@ pub fn replay(script: Str) -> Cluster {
   }
 
   events.sort_by_time(edit entries)
-  cluster.replay(entries, 1h)
+  cluster.replay(entries, window)
 }

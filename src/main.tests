@@ -91,3 +91,16 @@ test "--follow lists a container's predecessors and replacements" with scenarios
     expect run_command("a --follow api-1 --tenants-at 2027-01-08T10:05:00Z").exit_code == 2
   })
 }
+
+test "--window sets how far back growth is measured, which is otherwise an hour" with scenarios {
+  with_tool(() => {
+    start = "-90 limit m 10\n-90 scale a 2\n-90 place a-1 m 1\n-90 place a-2 m 1\n"
+    leak = "-61 sample a-1 4\n-60 sample a-1 6\n-30 sample a-1 9\n0 sample a-1 10\n"
+    write_file("a", logs.json_lines(start + leak + "1 kill a-2 evicted"))
+    for (options, bytes) in [("a", 6), ("a --window 0s", 1), ("a --window 61m", 9)] {
+      expect run_command(options).stdout.contains("cause: a-1 (a) grew by {bytes} B\n")
+    }
+
+    expect run_command("a --window=-1s").exit_code == 2
+  })
+}

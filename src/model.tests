@@ -6,19 +6,24 @@ import ./cluster { Cluster }
 import ./logs
 import ./report
 
+const services = 3
 const minutes = 40
 const minute_length = 10  // Each of the model's minutes is this many in the log.
-const window = 6          // One hour, in the model's minutes.
+
+// The choices for --window, in the model's minutes. The default of one hour is 6.
+const windows = [0, 1, 3, 6, 12, minutes]
 
 data Pod { name: Text, service: Int, machine: Int, memory: Int, born: Int }
-data Picture { minute: Int, limits: [Int; 3], wanted: [Int; 2], pods: List<Pod> }
+data Picture { minute: Int, limits: [Int; 3], wanted: [Int; services], pods: List<Pod> }
 
 // `evictions` has each victim and its cause.
-data World { pictures: List<Picture>, script: List<Text>, evictions: List<Text> }
+data World { window: Int, pictures: List<Picture>, script: List<Text>, evictions: List<Text> }
 
 fn Picture.used(self, machine: Int) -> Int {
   @pods.filter(pod => pod.machine == machine).sum(pod => pod.memory)
 }
+
+fn Picture.excess(self, machine: Int) -> Int { @used(machine) - @limits[machine] }
 
 fn Picture.is_short(self, service: Int) -> Bool {
   @pods.count(pod => pod.service == service) < @wanted[service]
@@ -31,65 +36,73 @@ fn World.add(edit self, picture: Picture, line: Str) {
 
 fn random_world(seed: u64) -> World {
   var rng = random.new(seed)
-  var now = Picture { minute: 0, limits: [12; 3], wanted: [3; 2], pods: [] }
-  var world = World { pictures: [], script: [], evictions: [] }
+  var now = Picture { minute: 0, limits: [12; 3], wanted: [2; services], pods: [] }
+  window = windows[rng.below(windows.size)]
+  var world = World { window, pictures: [], script: [], evictions: [] }
   for machine in 0..3 { world.add(now, "limit m{machine} 12") }
-  for service in 0..2 { world.add(now, "scale s{service} 3") }
+  for service in 0..services { world.add(now, "scale s{service} 2") }
 
+  // Some logs are spread out, and in others a great deal happens within one instant.
+  most_at_once = [4, 4, 12][rng.below(3)]
   for minute in 0..=minutes {
     now.minute = minute
-    if rng.below(10) == 0 {
+    if rng.below(4) == 0 {
       machine = rng.below(3)
-      now.limits[machine] = 8 + rng.below(8)
+      now.limits[machine] = 6 + rng.below(10)
       world.add(now, "limit m{machine} {now.limits[machine]}")
     }
 
-    service = rng.below(2)
+    service = rng.below(services)
     if rng.below(6) == 0 { now.wanted[service] = rng.below(6) }
     world.add(now, "scale s{service} {now.wanted[service]}")
-    for _ in 0..rng.below(5) { world.random_event(edit now, edit rng) }
+    for _ in 0..rng.below(most_at_once + 1) { world.random_event(edit now, edit rng) }
   }
 
   world
 }
 
+// Any event may happen at any time. But half of the time, a placement is of a service that's short,
+// and a kill is on a machine that's over its limit, since that's how cascades come about.
 fn World.random_event(edit self, edit now: Picture, edit rng: random.Rng) {
-  if rng.below(10) >= now.pods.size {
-    service = rng.below(2)
-    born = @pictures.size
-    pod = Pod {
-      name: "s{service}-{born}",
-      service,
-      machine: rng.below(3),
-      memory: rng.below(9),
-      born,
+  is_pointed = rng.below(2) == 0
+  if rng.below(11) >= now.pods.size {
+    var service = rng.below(services)
+    for other in 0..services {
+      if is_pointed and not now.is_short(service) { service = other }
     }
 
+    born = @pictures.size
+    name = "s{service}-{born}"
+    pod = Pod { name, service, machine: rng.below(3), memory: rng.below(9), born }
     now.pods.push(pod)
     return @add(now, "place {pod.name} m{pod.machine} {pod.memory}")
   }
 
-  index = rng.below(now.pods.size)
+  var index = rng.below(now.pods.size)
   if rng.below(2) == 0 {
     now.pods[index].memory = rng.below(9)
     return @add(now, "sample {now.pods[index].name} {now.pods[index].memory}")
   }
 
+  if is_pointed {
+    index = now.pods.find_where(pod => now.excess(pod.machine) > 0) else index
+  }
+
   pod = now.pods.remove(index)
   reason = ["evicted", "evicted", "evicted", "upgrade", "scale_down", "crash"][rng.below(6)]
   if reason == "evicted" {
-    @evictions.push("{pod.name}: {cause(@pictures, pod.machine)}")
+    @evictions.push("{pod.name}: {cause(@pictures, pod.machine, @window)}")
   }
 
   @add(now, "kill {pod.name} {reason}")
 }
 
-fn cause(pictures: [Picture], machine: Int) -> Text {
+fn cause(pictures: [Picture], machine: Int, window: Int) -> Text {
   now = pictures[pictures.size - 1]
-  excess = now.used(machine) - now.limits[machine]
+  excess = now.excess(machine)
   if excess <= 0 { return "unknown" }
 
-  last_fit = pictures.find_last_where(picture => picture.used(machine) <= picture.limits[machine])
+  last_fit = pictures.find_last_where(picture => picture.excess(machine) <= 0)
     else panic("a machine starts empty")
   tenants = now.pods.filter(pod => pod.machine == machine)
   if tenants.first_where(pod => pod.born > last_fit and pod.memory >= excess) is some(pod) {
@@ -117,7 +130,9 @@ fn growth(pictures: [Picture], pod: Pod, start: Int) -> Int {
   pod.memory - lowest
 }
 
-fn World.replay(self) -> Cluster { logs.replay(@script.join("\n")) }
+fn World.replay(self) -> Cluster {
+  logs.replay(@script.join("\n"), 1m * (@window * minute_length))
+}
 
 test "the evictions and their causes match the model's" (seed: u64) {
   world = random_world(seed)
@@ -138,7 +153,7 @@ test "the evictions and their causes match the model's" (seed: u64) {
 test "time below strength matches a count of the minutes" (seed: u64) {
   world = random_world(seed)
   found = world.replay()
-  for service in 0..2 {
+  for service in 0..services {
     var short_minutes = 0
     for minute in 0..minutes {
       picture = world.pictures.last_where(picture => picture.minute == minute)
@@ -236,6 +251,6 @@ test "the random logs have every kind of cause, and cascades" {
     cascade_count += cascades.group_evictions(world.replay()).count(group => group.is_cascade())
   }
 
-  expect ["arrival", "growth", "limit", "shared", "unknown"].all(word => causes.contains(word))
-  expect cascade_count >= 5
+  expect ["arrival", "growth", "limit", "shared", "unknown"].all(word => causes.count(word) >= 5)
+  expect cascade_count >= 20
 }
