@@ -32,10 +32,12 @@
   memory at the eviction. Of several that are each enough, the first is blamed. A tie in growth goes to
   the later arrival.
 - A container can be blamed for its own eviction, which counts against its service as an offender.
+- An overload ends as soon as the machine is within its limit, even if another begins in that instant.
 - Evictions that are blamed on one container in one overload share a cascade. They're a cascade only
   if one led to a further eviction, and are otherwise under "other evictions".
-- Cascades are listed largest first, offenders by their overloads, and services by their time below
-  strength. An offender's row names its first five machines.
+- Cascades are listed largest first, offenders by their overloads and then their evictions, and
+  services by their time below strength. Ties go to the earlier cascade, or the first name. An
+  offender's row names its first five machines.
 - Time below strength includes first starts, scale-ups and gaps in upgrades. A shortage or a recovery
   that lasts no time neither makes a spell nor splits one.
 - `--follow` and `--tenants-at` print in place of the report, and can't be combined. Both check the

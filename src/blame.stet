@@ -2,8 +2,8 @@
 import ./machine { Machine, Overload, Tenant }
 import ./service { ContainerId }
 
-// `bytes` is what the container added, and `since` is when the machine went over its limit.
-pub data Culprit { id: ContainerId, bytes: Int, since: Moment }
+// `bytes` is what the container added, and `overload` is the one that it's blamed for.
+pub data Culprit { id: ContainerId, bytes: Int, overload: Overload }
 
 pub type Cause =
   | arrival(Culprit)
@@ -79,7 +79,7 @@ fn decisive_arrival(machine: Machine, overload: Overload) -> Culprit? {
     }
 
     if first is none or tenant.arrival < first_arrival {
-      first = Culprit { id, bytes: tenant.memory, since: overload.since }
+      first = Culprit { id, bytes: tenant.memory, overload }
       first_arrival = tenant.arrival
     }
   }
@@ -95,7 +95,7 @@ fn decisive_growth(machine: Machine, overload: Overload, start: Moment) -> Culpr
     bytes = tenant.growth_since(start)
     if not would_fit_without(machine, bytes) { continue }
     if largest is none or (bytes, tenant.arrival) > largest_rank {
-      largest = Culprit { id, bytes, since: overload.since }
+      largest = Culprit { id, bytes, overload }
       largest_rank = (bytes, tenant.arrival)
     }
   }

@@ -16,7 +16,7 @@ data Position { group: Size, step: Size }
 pub fn group_evictions(cluster: Cluster) -> List<Group> {
   var groups = List<Group>()
   var position_by_victim = Map<ContainerId, Position>()
-  var group_by_offense = Map<(ContainerId, Moment), Size>()
+  var group_by_offense = Map<(ContainerId, Int), Size>()
   for eviction in cluster.evictions {
     parent = if displaced(cluster, eviction) is some(id) {
       position_by_victim.get(id)
@@ -28,7 +28,7 @@ pub fn group_evictions(cluster: Cluster) -> List<Group> {
 
     // One arrival may push out several tenants, and they belong together.
     if eviction.cause.culprit() is some(culprit) {
-      siblings = group_by_offense.get_or_insert((culprit.id, culprit.since), group)
+      siblings = group_by_offense.get_or_insert((culprit.id, culprit.overload.number), group)
       if parent is none { group = siblings }
     }
 
@@ -46,9 +46,8 @@ pub fn group_evictions(cluster: Cluster) -> List<Group> {
 fn displaced(cluster: Cluster, eviction: Eviction) -> ContainerId? {
   culprit = try eviction.cause.culprit()
   container = cluster.container(culprit.id)
-  if eviction.cause is :growth(_) and culprit.since - container.placed_at > cluster.window {
-    return none
-  }
+  time_since_move = culprit.overload.since - container.placed_at
+  if eviction.cause is :growth(_) and time_since_move > cluster.window { return none }
 
   ContainerId { service: culprit.id.service, index: try container.predecessor }
 }

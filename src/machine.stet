@@ -13,7 +13,12 @@ pub data Tenant {
 }
 
 // An unbroken stretch of time over the limit, and how things stood just before it.
-pub data Overload { since: Moment, limit_before: ByteCount, arrivals_before: Int }
+pub data Overload {
+  number: Int,  // Tells a machine's overloads apart, since two may begin in one instant.
+  since: Moment,
+  limit_before: ByteCount,
+  arrivals_before: Int,
+}
 
 pub data TooMuchMemory {}
 
@@ -24,6 +29,7 @@ pub type Machine {
   pub readonly used: ByteCount = 0,
   pub readonly overload: Overload? = none,
   arrivals: Int = 0,
+  overloads: Int = 0,
 }
   claim @used == @tenants.values().sum(tenant => tenant.memory)
   claim (@overload is not none) == (@used > @limit)
@@ -64,9 +70,12 @@ pub fn Machine.release(edit self, id: ContainerId, at: Moment) {
 }
 
 // Call this before a change is made, since an overload that begins records the state before it.
-fn Machine.overload_after(self, used: Int, limit: Int, at: Moment) -> Overload? {
+fn Machine.overload_after(edit self, used: Int, limit: Int, at: Moment) -> Overload? {
   if used <= limit { return none }
-  @overload else Overload { since: at, limit_before: @limit, arrivals_before: @arrivals }
+  if @overload is some(ongoing) { return ongoing }
+
+  @overloads += 1
+  Overload { number: @overloads, since: at, limit_before: @limit, arrivals_before: @arrivals }
 }
 
 fn Tenant.measure(edit self, memory: ByteCount, at: Moment) {

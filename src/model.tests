@@ -4,6 +4,7 @@ import random
 import ./cascades
 import ./cluster { Cluster }
 import ./logs
+import ./offenders
 import ./report
 
 const services = 3
@@ -16,8 +17,28 @@ const windows = [0, 1, 3, 6, 12, minutes]
 data Pod { name: Text, service: Int, machine: Int, memory: Int, born: Int }
 data Picture { minute: Int, limits: [Int; 3], wanted: [Int; services], pods: List<Pod> }
 
-// `evictions` has each victim and its cause.
-data World { window: Int, pictures: List<Picture>, script: List<Text>, evictions: List<Text> }
+// `overload` is the position of the first picture in which the machine was over its limit.
+data Blame { pod: Pod, bytes: Int, is_arrival: Bool, overload: Int }
+type Why = blamed(Blame) | limit(from: Int) | shared(arrived: Int, grown: Int) | unknown
+data Ouster { victim: Pod, minute: Int, why: Why }
+
+data World { window: Int, pictures: List<Picture>, script: List<Text>, evictions: List<Ouster> }
+
+fn Ouster.blame(self) -> Blame? {
+  if @why is :blamed(blame) { blame } else { none }
+}
+
+fn Ouster.text(self) -> Text {
+  why: Text = match @why {
+    :blamed(blame) =>
+      "{if blame.is_arrival { "arrival" } else { "growth" }} {blame.pod.name} {blame.bytes}"
+    :limit(from) => "limit {from}"
+    :shared(arrived, grown) => "shared {arrived} {grown}"
+    :unknown => "unknown"
+  }
+
+  "{@victim.name}: {why}"
+}
 
 fn Picture.used(self, machine: Int) -> Int {
   @pods.filter(pod => pod.machine == machine).sum(pod => pod.memory)
@@ -91,31 +112,40 @@ fn World.random_event(edit self, edit now: Picture, edit rng: random.Rng) {
   pod = now.pods.remove(index)
   reason = ["evicted", "evicted", "evicted", "upgrade", "scale_down", "crash"][rng.below(6)]
   if reason == "evicted" {
-    @evictions.push("{pod.name}: {cause(@pictures, pod.machine, @window)}")
+    why = cause(@pictures, pod.machine, @window)
+    @evictions.push(Ouster { victim: pod, minute: now.minute, why })
   }
 
   @add(now, "kill {pod.name} {reason}")
 }
 
-fn cause(pictures: [Picture], machine: Int, window: Int) -> Text {
+fn cause(pictures: [Picture], machine: Int, window: Int) -> Why {
   now = pictures[pictures.size - 1]
   excess = now.excess(machine)
-  if excess <= 0 { return "unknown" }
+  if excess <= 0 { return :unknown }
 
   last_fit = pictures.find_last_where(picture => picture.excess(machine) <= 0)
     else panic("a machine starts empty")
+  overload = last_fit + 1
   tenants = now.pods.filter(pod => pod.machine == machine)
   if tenants.first_where(pod => pod.born > last_fit and pod.memory >= excess) is some(pod) {
-    return "arrival {pod.name} {pod.memory}"
+    return :blamed(Blame { pod, bytes: pod.memory, is_arrival: true, overload })
   }
 
-  if now.used(machine) <= pictures[last_fit].limits[machine] { return "limit" }
+  old_limit = pictures[last_fit].limits[machine]
+  if now.used(machine) <= old_limit { return :limit(old_limit) }
 
-  start = pictures[last_fit + 1].minute - window
+  start = pictures[overload].minute - window
   top = tenants.max_by(pod => (growth(pictures, pod, start), pod.born))
     else panic("an overloaded machine has a tenant")
-  grown = growth(pictures, top, start)
-  if grown >= excess { "growth {top.name} {grown}" } else { "shared" }
+  bytes = growth(pictures, top, start)
+  if bytes >= excess {
+    return :blamed(Blame { pod: top, bytes, is_arrival: false, overload })
+  }
+
+  arrived = tenants.filter(pod => pod.born > last_fit).sum(pod => pod.memory)
+  grown = tenants.filter(pod => pod.born <= last_fit).sum(pod => growth(pictures, pod, start))
+  :shared(arrived, grown)
 }
 
 fn growth(pictures: [Picture], pod: Pod, start: Int) -> Int {
@@ -137,12 +167,12 @@ fn World.replay(self) -> Cluster {
 test "the evictions and their causes match the model's" (seed: u64) {
   world = random_world(seed)
   found = world.replay()
-  expect world.evictions == found.evictions.map(eviction => {
+  expect world.evictions.map(ouster => ouster.text()) == found.evictions.map(eviction => {
     why: Text = match eviction.cause {
       :arrival(culprit) => "arrival {found.container(culprit.id).name} {culprit.bytes}"
       :growth(culprit) => "growth {found.container(culprit.id).name} {culprit.bytes}"
-      :limit_cut(_) => "limit"
-      :shared(_, _) => "shared"
+      :limit_cut(from) => "limit {from}"
+      :shared(arrived, grown) => "shared {arrived} {grown}"
       :within_limit => "unknown"
     }
 
@@ -243,11 +273,45 @@ test "each eviction is reported once, after the one whose replacement caused it"
   }
 }
 
+data Record { service: Int, overloads: Int, by_arrival: Int, by_growth: Int, machines: List<Text> }
+
+// Returns the records of the repeat offenders, worst first.
+fn World.offenders(self) -> List<Record> {
+  var records = List<Record>()
+  for service in 0..services {
+    blames =
+      @evictions.filter_map(ouster => ouster.blame()).filter(blame => blame.pod.service == service)
+    records.push(Record {
+      service,
+      overloads: Set.of(blames.map(blame => blame.overload)).size,
+      by_arrival: blames.count(blame => blame.is_arrival),
+      by_growth: blames.count(blame => not blame.is_arrival),
+      machines: Set.of(blames.map(blame => "m{blame.pod.machine}")).keys(),
+    })
+  }
+
+  records
+    .filter(record => record.overloads >= 2)
+    .sorted_by(record => (-record.overloads, -record.by_arrival - record.by_growth))
+}
+
+test "the repeat offenders and their order match the model's" (seed: u64) {
+  world = random_world(seed)
+  found = offenders.repeat_offenders(world.replay())
+  expect world.offenders() == found.map(offender => Record {
+    service: offender.service[1..].to_int() else panic("a service's name ends in its number"),
+    overloads: offender.overloads.size,
+    by_arrival: offender.evicted_by_arrival,
+    by_growth: offender.evicted_by_growth,
+    machines: offender.machines(),
+  })
+}
+
 test "the random logs have every kind of cause, and cascades" {
   var causes = "", cascade_count = 0
   for seed in 0..20 {
     world = random_world(u64(seed))
-    causes.add(world.evictions.join(" "))
+    causes.add(world.evictions.map(ouster => ouster.text()).join(" "))
     cascade_count += cascades.group_evictions(world.replay()).count(group => group.is_cascade())
   }
 

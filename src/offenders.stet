@@ -3,8 +3,8 @@ import ./cluster { Cluster }
 
 pub data Offender {
   service: Text,
-  // The machine and the start of each overload that the service is blamed for, in order.
-  overloads: Set<(Text, Moment)> = Set(),
+  // The machine and the number of each overload that the service is blamed for, in order.
+  overloads: Set<(Text, Int)> = Set(),
   evicted_by_arrival: Int = 0,
   evicted_by_growth: Int = 0,
 }
@@ -23,7 +23,7 @@ pub fn repeat_offenders(cluster: Cluster) -> List<Offender> {
   for eviction in cluster.evictions {
     culprit = eviction.cause.culprit() else continue
     edit offender = offenders[culprit.id.service]
-    _ = offender.overloads.add((cluster.container(culprit.id).machine, culprit.since))
+    _ = offender.overloads.add((cluster.container(culprit.id).machine, culprit.overload.number))
     if eviction.cause is :arrival(_) {
       offender.evicted_by_arrival += 1
     } else {
