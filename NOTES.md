@@ -35,6 +35,7 @@
 - An overload ends as soon as the machine is within its limit, even if another begins in that instant.
 - Evictions that are blamed on one container in one overload share a cascade. They're a cascade only
   if one led to a further eviction, and are otherwise under "other evictions".
+- An eviction leads only to ones that come after it in the log, even within one instant.
 - Cascades are listed largest first, offenders by their overloads and then their evictions, and
   services by their time below strength. Ties go to the earlier cascade, or the first name. An
   offender's row names its first five machines.

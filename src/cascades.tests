@@ -16,8 +16,8 @@ const start = """
   """
 
 // Returns each group's victims, with "<" and the victim whose replacement pushed it out.
-fn groups(lines: [Str]) -> Text {
-  cluster = logs.replay(start + lines.join("\n"))
+fn groups(lines: [Str], window: Duration = 1h) -> Text {
+  cluster = logs.replay(start + lines.join("\n"), window)
   group_evictions(cluster)
     .map(group => {
       names = group.steps.map(step => cluster.container(step.eviction.victim).name)
@@ -89,4 +89,38 @@ test "a replacement that is logged just before the kill still links, but never t
     "1 place big-1 m 7", "2 place a-2 n 4", "2 kill a-1 evicted", "3 kill b-1 evicted",
   ]) == "a-1 b-1<a-1"
   expect groups(["1 place a-2 m 7", "1 kill a-1 evicted"]) == "a-1"
+}
+
+test "a replacement's arrival continues the cascade, however late the eviction comes" {
+  expect groups([first_eviction, "3 place a-2 n 4", "500 kill b-1 evicted"]) == "a-1 b-1<a-1"
+}
+
+test "a replacement continues the cascade, however late it is placed" {
+  expect groups([first_eviction, "500 place a-2 n 4", "501 kill b-1 evicted"]) == "a-1 b-1<a-1"
+}
+
+test "the window runs from the move to the overload, and may be any length" {
+  lines = [first_eviction, "3 place a-2 n 1", "93 sample a-2 4", "500 kill b-1 evicted"]
+  expect groups(lines, 90m) == "a-1 b-1<a-1"
+  expect groups(lines, 90m - 1us) == "a-1 | b-1"
+}
+
+test "one container's victims in separate overloads aren't grouped together" {
+  at = each(2, 3)
+  expect groups([
+    first_eviction,
+    "{at} place c-2 m 1",
+    "{at} sample big-1 10",
+    "{at} kill c-2 evicted",
+  ]) == "a-1 | c-2"
+}
+
+test "a victim that is logged before its culprit's predecessor joins its siblings' cascade" {
+  expect groups([
+    "0 place big-1 n 2",
+    "1 place a-2 n 9",
+    "1 kill big-1 evicted",
+    "1 kill a-1 evicted",
+    "1 kill b-1 evicted",
+  ]) == "big-1 a-1 b-1<a-1"
 }

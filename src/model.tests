@@ -273,6 +273,65 @@ test "each eviction is reported once, after the one whose replacement caused it"
   }
 }
 
+// Returns, for each eviction, the position of the earlier one that led to it.
+fn World.parents(self) -> List<Int?> {
+  replacements = List.filled_by(services, service => joins(self, service))
+  var parents = List<Int?>()
+  for index, ouster in @evictions {
+    parents.push(@evictions[..index].find_where(earlier => {
+      blame = ouster.blame() else return false
+      delay = @pictures[blame.overload].minute - @pictures[blame.pod.born].minute
+      replacements[blame.pod.service].has("{earlier.victim.name}>{blame.pod.name}")
+        and (blame.is_arrival or delay <= @window)
+    }))
+  }
+
+  parents
+}
+
+fn are_siblings(a: Ouster, b: Ouster) -> Bool {
+  a.blame() is some(first)
+    and b.blame() is some(second)
+    and first.pod.name == second.pod.name
+    and first.overload == second.overload
+}
+
+// `parent` is a position in the same group.
+data Link { ouster: Ouster, parent: Int? }
+
+// Returns the evictions that are connected as parents or siblings, in the order of the log.
+fn World.groups(self) -> List<List<Link>> {
+  parents = @parents()
+  var groups = List<List<Int>>()
+  for index, ouster in @evictions {
+    var joined: List<Int> = [index], apart = List<List<Int>>()
+    for group in groups {
+      if group.any(other => parents[index] == other or are_siblings(ouster, @evictions[other])) {
+        joined.extend(group)
+      } else {
+        apart.push(group)
+      }
+    }
+
+    groups = apart + [joined.sorted()]
+  }
+
+  groups.sorted().map(group => group.map(index => Link {
+    ouster: @evictions[index],
+    parent: group.find_where(other => parents[index] == other),
+  }))
+}
+
+test "the groups of evictions, and every link in them, match the model's" (seed: u64) {
+  world = random_world(seed)
+  found = world.replay()
+  expected = world.groups()
+    .map(group => group.map(link => "{link.ouster.victim.name}<{link.parent else -1}"))
+  expect expected == cascades.group_evictions(found).map(group => {
+    group.steps.map(step => "{found.container(step.eviction.victim).name}<{step.parent else -1}")
+  })
+}
+
 data Record { service: Int, overloads: Int, by_arrival: Int, by_growth: Int, machines: List<Text> }
 
 // Returns the records of the repeat offenders, worst first.
