@@ -7,22 +7,22 @@ import ./logs
 import ./offenders
 import ./report
 
-const services = 3
-const minutes = 40
-const minute_length = 10  // Each of the model's minutes is this many in the log.
+pub const services = 3
+pub const minutes = 40
+pub const minute_length = 10  // Each of the model's minutes is this many in the log.
 
 // The choices for --window, in the model's minutes. The default of one hour is 6.
 const windows = [0, 1, 3, 6, 12, minutes]
 
-data Pod { name: Text, service: Int, machine: Int, memory: Int, born: Int }
-data Picture { minute: Int, limits: [Int; 3], wanted: [Int; services], pods: List<Pod> }
+pub data Pod { name: Text, service: Int, machine: Int, memory: Int, born: Int }
+pub data Picture { minute: Int, limits: [Int; 3], wanted: [Int; services], pods: List<Pod> }
 
 // `overload` is the position of the first picture in which the machine was over its limit.
-data Blame { pod: Pod, bytes: Int, is_arrival: Bool, overload: Int }
-type Why = blamed(Blame) | limit(from: Int) | shared(arrived: Int, grown: Int) | unknown
-data Ouster { victim: Pod, minute: Int, why: Why }
+pub data Blame { pod: Pod, bytes: Int, is_arrival: Bool, overload: Int }
+pub type Why = blamed(Blame) | limit(from: Int) | shared(arrived: Int, grown: Int) | unknown
+pub data Ouster { victim: Pod, minute: Int, used: Int, limit: Int, why: Why }
 
-data World { window: Int, pictures: List<Picture>, script: List<Text>, evictions: List<Ouster> }
+pub data World { window: Int, pictures: List<Picture>, script: List<Text>, evictions: List<Ouster> }
 
 fn Ouster.blame(self) -> Blame? {
   if @why is :blamed(blame) { blame } else { none }
@@ -40,14 +40,19 @@ fn Ouster.text(self) -> Text {
   "{@victim.name}: {why}"
 }
 
-fn Picture.used(self, machine: Int) -> Int {
+pub fn Picture.used(self, machine: Int) -> Int {
   @pods.filter(pod => pod.machine == machine).sum(pod => pod.memory)
 }
 
 fn Picture.excess(self, machine: Int) -> Int { @used(machine) - @limits[machine] }
 
-fn Picture.is_short(self, service: Int) -> Bool {
+pub fn Picture.is_short(self, service: Int) -> Bool {
   @pods.count(pod => pod.service == service) < @wanted[service]
+}
+
+// Returns the picture after all of that minute's events.
+pub fn World.after(self, minute: Int) -> read Picture {
+  @pictures.last_where(picture => picture.minute == minute) else panic("every minute has an event")
 }
 
 fn World.add(edit self, picture: Picture, line: Str) {
@@ -55,7 +60,7 @@ fn World.add(edit self, picture: Picture, line: Str) {
   @script.push("{picture.minute * minute_length} {line}")
 }
 
-fn random_world(seed: u64) -> World {
+pub fn random_world(seed: u64) -> World {
   var rng = random.new(seed)
   var now = Picture { minute: 0, limits: [12; 3], wanted: [2; services], pods: [] }
   window = windows[rng.below(windows.size)]
@@ -113,7 +118,9 @@ fn World.random_event(edit self, edit now: Picture, edit rng: random.Rng) {
   reason = ["evicted", "evicted", "evicted", "upgrade", "scale_down", "crash"][rng.below(6)]
   if reason == "evicted" {
     why = cause(@pictures, pod.machine, @window)
-    @evictions.push(Ouster { victim: pod, minute: now.minute, why })
+    used = now.used(pod.machine) + pod.memory
+    limit = now.limits[pod.machine]
+    @evictions.push(Ouster { victim: pod, minute: now.minute, used, limit, why })
   }
 
   @add(now, "kill {pod.name} {reason}")
@@ -186,9 +193,7 @@ test "time below strength matches a count of the minutes" (seed: u64) {
   for service in 0..services {
     var short_minutes = 0
     for minute in 0..minutes {
-      picture = world.pictures.last_where(picture => picture.minute == minute)
-        else panic("every minute has an event")
-      if picture.is_short(service) { short_minutes += 1 }
+      if world.after(minute).is_short(service) { short_minutes += 1 }
     }
 
     spells = found.services[service].shortages.spells(found.end)
@@ -197,7 +202,7 @@ test "time below strength matches a count of the minutes" (seed: u64) {
 }
 
 // Returns "predecessor>successor" for each replacement in a service.
-fn joins(world: World, service: Int) -> Set<Text> {
+pub fn joins(world: World, service: Int) -> Set<Text> {
   var found = Set<Text>(), waiting = List<Text>(), spares = List<Pod>()
   for index in 1..world.pictures.size {
     now = world.pictures[index]
@@ -297,10 +302,10 @@ fn are_siblings(a: Ouster, b: Ouster) -> Bool {
 }
 
 // `parent` is a position in the same group.
-data Link { ouster: Ouster, parent: Int? }
+pub data Link { ouster: Ouster, parent: Int? }
 
 // Returns the evictions that are connected as parents or siblings, in the order of the log.
-fn World.groups(self) -> List<List<Link>> {
+pub fn World.groups(self) -> List<List<Link>> {
   parents = @parents()
   var groups = List<List<Int>>()
   for index, ouster in @evictions {
@@ -332,10 +337,16 @@ test "the groups of evictions, and every link in them, match the model's" (seed:
   })
 }
 
-data Record { service: Int, overloads: Int, by_arrival: Int, by_growth: Int, machines: List<Text> }
+pub data Record {
+  service: Int,
+  overloads: Int,
+  by_arrival: Int,
+  by_growth: Int,
+  machines: List<Text>,
+}
 
 // Returns the records of the repeat offenders, worst first.
-fn World.offenders(self) -> List<Record> {
+pub fn World.offenders(self) -> List<Record> {
   var records = List<Record>()
   for service in 0..services {
     blames =

@@ -86,3 +86,34 @@ test "every service's time below strength is listed, longest first" {
 test "an empty log has nothing in any section" {
   expect overview(logs.replay("")).count("None.\n") == 4
 }
+
+test "the longest spell needn't be the first or the last" {
+  text = overview_of([
+    "1 kill b-1 crash\n2 place b-2 n 1",
+    "3 kill b-2 crash\n8 place b-3 n 1",
+    "9 kill b-3 crash\n11 place b-4 n 1",
+  ])
+  expect text.contains("  b         8m0s       3     5m0s  1 of 1 running\n")
+}
+
+// Returns the names of the victims, in the order that they're printed.
+fn victims(text: Str) -> Text {
+  text.lines()
+    .filter(line => line.contains(" evicted from "))
+    .map(line => line.words().list()[2])
+    .join(" ")
+}
+
+test "the largest cascade is listed first" {
+  var lines: List<Text> = ["1 kill a-1 evicted", "2 place a-2 m 11", "3 kill a-2 evicted"]
+  lines.push("4 kill b-1 evicted")
+  for n in 2..=3 { lines.push("5 place b-{n} n 11\n5 kill b-{n} evicted") }
+  expect victims(overview_of([lines.join("\n")])) == "b-1 b-2 b-3 a-1 a-2"
+}
+
+test "other evictions are listed by time, even if that parts one arrival's victims" {
+  text = overview_of([
+    "1 place a-2 m 11", "2 kill a-1 evicted", "3 kill b-1 evicted", "4 kill a-2 evicted",
+  ])
+  expect text.contains("CASCADES\nNone.\n") and victims(text) == "a-1 b-1 a-2"
+}

@@ -1,0 +1,211 @@
+// Compares all that the real main prints for a random log with what the model would print.
+import random
+import time
+import unicode
+import server/scenarios { CommandResult, run_command }
+import ./logs
+import ./main
+import ./model { Blame, Link, Pod, World, minute_length, minutes, random_world, services }
+
+// Runs the tool on the log, with the instants shuffled and each one's settings put last.
+fn expect_output(world: World, options: Str, expected: Str) {
+  var rng = random.new(u64(world.script.size))
+  ranks = List.filled_by(minutes + 1, _ => rng.below(1000))
+  lines = world.script.sorted_by(line => {
+    minute = line.cut(' ').0.to_int() else panic("a line begins with its time")
+    (ranks[minute / minute_length], line.contains(" limit ") or line.contains(" scale "))
+  })
+
+  scenarios.run(main.main, autostart: false, () => {
+    arguments = "--window {world.window * minute_length}m {options}".trim()
+    expect run_command(arguments, input: logs.json_lines(lines.join("\n")))
+      == CommandResult { stdout: expected }
+  })
+}
+
+fn instant(minute: Int) -> Text {
+  time.Timestamp.of(logs.minute(minute * minute_length)).text()
+}
+
+fn span(length: Int) -> Text { time.format_duration(1m * (length * minute_length)) }
+
+fn label(pod: Pod) -> Text { "{pod.name} (s{pod.service})" }
+
+fn usage(used: Int, limit: Int) -> Text {
+  if used > limit {
+    "{used - limit} B over its {limit} B"
+  } else {
+    "using {used} B of its {limit} B"
+  }
+}
+
+data Life { pod: Pod, placed: Int, ended: Int?, fate: Text, predecessor: Int?, successor: Int? }
+
+// Returns every container's life, in the order that they were placed. Links are positions in it.
+fn lives_of(world: World) -> List<Life> {
+  var lives = List<Life>()
+  for index, picture in world.pictures {
+    words = world.script[index].words().list()
+    if picture.pods.first_where(pod => pod.born == index) is some(pod) {
+      lives.push(Life {
+        pod,
+        placed: picture.minute,
+        ended: none,
+        fate: "",
+        predecessor: none,
+        successor: none,
+      })
+    } else if words[1] == "kill" {
+      edit life = lives[position_of(lives, words[2])]
+      life.ended = picture.minute
+      life.fate = match words[3] {
+        "upgrade" => "upgraded"
+        "scale_down" => "scaled down"
+        "crash" => "crashed"
+        else => "evicted"
+      }
+    }
+  }
+
+  for service in 0..services {
+    for join in model.joins(world, service) {
+      [before, after] = join.split('>').map(name => position_of(lives, name)) else panic("a pair")
+      lives[before].successor = after
+      lives[after].predecessor = before
+    }
+  }
+
+  lives
+}
+
+fn position_of(lives: [Life], name: Str) -> Int {
+  lives.find_where(life => life.pod.name == name) else panic("{name} was placed")
+}
+
+fn summary(lives: [Life]) -> Text {
+  deaths = ["evicted", "upgraded", "scaled down", "crashed"].map(
+    fate => "{lives.count(life => life.fate == fate)} {fate}"
+  )
+  "{lives.size} containers of {services} services on 3 machines: {deaths.join(", ")}\n"
+}
+
+fn blame_text(lives: [Life], blame: Blame, parent: Int?) -> Text {
+  act =
+    "{label(blame.pod)} {if blame.is_arrival { "arrived with" } else { "grew by" }} {blame.bytes} B"
+  if parent is some(step) { return "{act}, moved there by step {step + 1}" }
+  if not blame.is_arrival { return act }
+
+  before =
+    lives[position_of(lives, blame.pod.name)].predecessor else return "{act}, as an added copy"
+  "{act}, replacing {lives[before].pod.name} ({lives[before].fate})"
+}
+
+fn step_text(lives: [Life], bullet: Str, link: Link) -> Text {
+  ouster = link.ouster
+  cause: Text = match ouster.why {
+    :blamed(blame) => blame_text(lives, blame, link.parent)
+    :limit(from) => "the machine's limit was lowered from {from} B"
+    :shared(arrived, grown) =>
+      "no one container; arrivals added {arrived} B and growth added {grown} B"
+    :unknown => "unknown; the log doesn't show the machine over its limit"
+  }
+
+  outcome = lives[position_of(lives, ouster.victim.name)].successor.map(index => {
+    next = lives[index]
+    "replaced by {next.pod.name} on m{next.pod.machine} after {span(next.placed - ouster.minute)}"
+  })
+
+  indent = " ".repeat(bullet.size)
+  "{bullet}{instant(ouster.minute)}  {label(ouster.victim)} evicted from m{ouster.victim.machine}, "
+    + "{usage(ouster.used, ouster.limit)}\n"
+    + "{indent}cause: {cause}\n{indent}{outcome else "not replaced"}\n"
+}
+
+fn is_cascade(group: [Link]) -> Bool { group.any(link => link.parent is not none) }
+
+fn cascades_text(world: World, lives: [Life]) -> Text {
+  var parts = List<Text>()
+  for group in world.groups().filter(group => is_cascade(group)).sorted_by(group => -group.size) {
+    machines = Set.of(group.map(link => link.ouster.victim.machine)).size
+    length = group[group.size - 1].ouster.minute - group[0].ouster.minute
+    var out = "Cascade {parts.size + 1}: {group.size} evictions"
+      + " on {machines.with_noun("machine", "machines")} in {span(length)}\n"
+    for index, link in group {
+      padding = if group.size >= 10 and index < 9 { "   " } else { "  " }
+      out.add(step_text(lives, "{padding}{index + 1}. ", link))
+    }
+
+    parts.push(out)
+  }
+
+  parts.join("\n")
+}
+
+fn others_text(world: World, lives: [Life]) -> Text {
+  links = world.groups().filter(group => not is_cascade(group)).flat_map(group => group)
+  links.sorted_by(link => link.ouster.minute).map(link => step_text(lives, "  - ", link)).join("")
+}
+
+fn offenders_text(world: World) -> Text {
+  var rows: List<List<Text>> = [
+    ["", "service", "overloads", "evictions", "by arrival", "by growth", "machines"],
+  ]
+  for record in world.offenders() {
+    counts = [
+      record.overloads,
+      record.by_arrival + record.by_growth,
+      record.by_arrival,
+      record.by_growth,
+    ]
+    var row: List<Text> = ["", "s{record.service}"]
+    row.append(counts.map(count => "{count}"))
+    row.push(record.machines.join(", "))
+    rows.push(row)
+  }
+
+  if rows.size == 1 { return "" }
+  unicode.format_table(rows, [:left, :left, :right, :right, :right, :right])
+}
+
+// Returns the length of each run of minutes that the service ended below strength.
+fn spells(world: World, service: Int) -> List<Int> {
+  List
+    .filled_by(minutes, minute => world.after(minute).is_short(service))
+    .split_where(is_short => not is_short)
+    .map(run => run.size)
+    .filter(length => length > 0)
+}
+
+fn strength_text(world: World) -> Text {
+  last = world.after(minutes)
+  var rows: List<List<Text>> = [["", "service", "total", "spells", "longest", "at the end"]]
+  for service in List.filled_by(services, n => n).sorted_by(n => -spells(world, n).sum()) {
+    lengths = spells(world, service)
+    running = last.pods.count(pod => pod.service == service)
+    rows.push([
+      "",
+      "s{service}",
+      span(lengths.sum()),
+      "{lengths.size}",
+      span(lengths.max() else 0),
+      "{running} of {last.wanted[service]} running",
+    ])
+  }
+
+  unicode.format_table(rows, [:left, :left, :right, :right, :right])
+}
+
+fn or_none(text: Str) -> Text {
+  if text.is_empty() { "None.\n" } else { text }
+}
+
+test "the report matches the model's" (seed: u64) with scenarios {
+  world = random_world(seed)
+  lives = lives_of(world)
+  expected = summary(lives)
+    + "\nCASCADES\n{or_none(cascades_text(world, lives))}"
+    + "\nREPEAT OFFENDERS\n{or_none(offenders_text(world))}"
+    + "\nTIME BELOW STRENGTH\n{strength_text(world)}"
+    + "\nOTHER EVICTIONS\n{or_none(others_text(world, lives))}"
+  expect_output(world, "", expected)
+}
