@@ -104,3 +104,44 @@ test "--window sets how far back growth is measured, which is otherwise an hour"
     expect run_command("a --window=-1s").exit_code == 2
   })
 }
+
+test "a bad line spoils every kind of output, even if it's after the time that was asked for"
+    with scenarios {
+  options = each("", " --tenants-at 2027-01-08T10:05:00Z", " --follow api-1")
+  (last_line, problem) = each(
+    (logs.json_lines("9 kill api-1 crash"), "container api-1 isn't running"),
+    (logs.json_lines("9 place api-2 n 1"), "container api-2 is already running"),
+    (logs.json_lines("9 place db-1 n 1"), "service db has had no scale event yet"),
+    (logs.json_lines("9 place api-3 o 1"), "machine o has had no limit event yet"),
+    (`{"event":"kill","at":"2027-01-08T10:09:00Z","container":"api-2"}`, `"reason": is needed`),
+  )
+  with_tool(() => {
+    write_file("a", logs.json_lines(two_machines))
+    write_file("b", "\n{last_line}")
+    expect run_command("b a{options}")
+      == CommandResult { exit_code: 1, stderr: "hog: b:2: {problem}\n" }
+  })
+}
+
+test "--follow lists each chain that has the name once, though a name can be used again"
+    with scenarios {
+  with_tool(() => {
+    later = """
+
+      7 place api-1 n 1Gi
+      8 kill api-1 scale_down
+      9 place api-1 m 0
+      """
+    expected = """
+      container  machine  placed                fate
+      api-1      m        2027-01-08T10:00:00Z  evicted after 6m0s
+      api-1      n        2027-01-08T10:07:00Z  scaled down after 1m0s
+
+      container  machine  placed                fate
+      api-1      m        2027-01-08T10:09:00Z  still running
+
+      """
+    expect run_command("--follow api-1", input: logs.json_lines(two_machines + later))
+      == CommandResult { stdout: expected }
+  })
+}

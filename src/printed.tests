@@ -209,3 +209,47 @@ test "the report matches the model's" (seed: u64) with scenarios {
     + "\nOTHER EVICTIONS\n{or_none(others_text(world, lives))}"
   expect_output(world, "", expected)
 }
+
+test "--tenants-at matches the model's picture" (seed: u64) with scenarios {
+  world = random_world(seed)
+  minute = Int(seed % u64(minutes + 1))
+  picture = world.after(minute)
+  var expected = ""
+  for machine in 0..3 {
+    expected.add("m{machine}: {usage(picture.used(machine), picture.limits[machine])}\n")
+    rows = picture.pods
+      .filter(pod => pod.machine == machine)
+      .sorted_by(pod => (-pod.memory, pod.name[..]))
+      .map(pod => {
+        row: List<Text> = ["", pod.name, "s{pod.service}", "{pod.memory} B"]
+        row
+      })
+
+    expected.add(unicode.format_table(rows, [:left, :left, :left, :right]))
+  }
+
+  expect_output(world, "--tenants-at {instant(minute)}", expected)
+}
+
+test "--follow matches the model's chain" (seed: u64) with scenarios {
+  world = random_world(seed)
+  lives = lives_of(world)
+  chosen = Int(seed % u64(lives.size))
+  var chain: List<Int> = [chosen]
+  while lives[chain[0]].predecessor is some(before) { chain.insert(0, before) }
+  while lives[chain[chain.size - 1]].successor is some(after) { chain.push(after) }
+
+  var rows: List<List<Text>> = [["container", "machine", "placed", "fate"]]
+  for index in chain {
+    life = lives[index]
+    fate = life.ended.map(ended => "{life.fate} after {span(ended - life.placed)}")
+    rows.push([
+      life.pod.name,
+      "m{life.pod.machine}",
+      instant(life.placed),
+      fate else "still running",
+    ])
+  }
+
+  expect_output(world, "--follow {lives[chosen].pod.name}", unicode.format_table(rows, []))
+}
