@@ -1,6 +1,7 @@
 // Replays a log, to rebuild every service and machine.
 import ./blame { Cause }
 import ./events { BadLine, Entry, Event, Kill, Limit, Place, Sample, Scale, Source }
+import ./facts { Evicted, Facts, Live, facts_of, no_facts }
 import ./machine { Machine, TooMuchMemory }
 import ./service { Container, ContainerId, Death, Service }
 
@@ -20,6 +21,7 @@ pub type Cluster {
   service_by_name: Map<Text, Size> = Map(),
   machine_by_name: Map<Text, Size> = Map(),
   running_by_name: Map<Text, Running> = Map(),
+  facts: ProofOnly<Facts> = proof_only(no_facts()),  // What the log has said so far.
 }
   claim every name, index in @service_by_name {
     index < @services.size and @services[index].name == name
@@ -29,6 +31,47 @@ pub type Cluster {
       eviction.used - culprit.bytes <= eviction.limit < eviction.used
     }
   }
+  // The running containers are the log's.
+  claim every name: Text { @running_by_name.has(name) == @facts.running.has(name) }
+  claim every name, running in @running_by_name {
+    is_live(@services, running.id, name, @facts.running)
+      and container_in(@services, running.id).death is none
+  }
+  // The evictions are the log's, and each one's victim died of it.
+  claim @evictions.size == @facts.evicted.size
+  claim every index, eviction in @evictions {
+    has_victim(@services, eviction, @facts.evicted[index])
+  }
+
+spec fn is_known(services: [Service], id: ContainerId) -> Bool {
+  id.service < services.size and id.index < services[id.service].containers.size
+}
+
+spec fn container_in(services: [Service], id: ContainerId) -> Container {
+  require is_known(services, id)
+
+  services[id.service].containers[id.index]
+}
+
+// Whether `id` has the name, the service and the machine of a running container.
+spec fn is_live(
+  services: [Service],
+  id: ContainerId,
+  name: Str,
+  running: SpecMap<Text, Live>,
+) -> Bool {
+  is_known(services, id)
+    and container_in(services, id).name == name
+    and running.get(name) is some(live)
+    and services[id.service].name == live.service
+    and container_in(services, id).machine == live.machine
+}
+
+spec fn has_victim(services: [Service], eviction: Eviction, evicted: Evicted) -> Bool {
+  is_live(services, eviction.victim, evicted.kill.container, evicted.running)
+    and eviction.at == evicted.kill.at
+    and container_in(services, eviction.victim).death == Death { at: eviction.at, reason: :evicted }
+}
 
 data Contradiction { problem: Text }
 
@@ -38,8 +81,13 @@ pub fn replay(entries: [Entry], window: Duration) -> Cluster {
     result.evictions.size == entries.count(entry => is_eviction(entry.event))
   }
 
+  // With the claims on Cluster, this ties the result to the log.
+  claim if succeeds { identical(result.facts, facts_of(entries)) }
+
   var cluster = Cluster { window }
-  for entry in entries {
+  for at, entry in entries {
+    invariant identical(cluster.facts, facts_of(entries[..at]))
+
     cluster.apply(entry.event, entry.source) catch e {
       problem: Text = match e {
         Contradiction(contradiction) => contradiction.problem
@@ -63,6 +111,7 @@ fn Cluster.apply(edit self, event: Event, source: Source) {
   // Upgrades and scaling down never count as evictions, and nor does any other kind of event.
   claim if not is_eviction(event) { @evictions == old @evictions }
   claim if succeeds and is_eviction(event) { @evictions.size == old @evictions.size + 1 }
+  claim if succeeds { identical(@facts, (old @facts).after(event)) }
 
   @end = event.at()
   match event {
@@ -107,6 +156,7 @@ fn Cluster.place(edit self, place: Place) {
   id = ContainerId { service, index }
   @machines[machine].admit(id, place.memory.bytes, place.at)
   @running_by_name[place.container] = Running { id, machine }
+  @facts = proof_only(@facts.after(:place(place)))
 }
 
 fn Cluster.sample(edit self, sample: Sample, source: Source) {
@@ -126,4 +176,5 @@ fn Cluster.kill(edit self, kill: Kill) {
 
   @machines[machine].release(id, kill.at)
   @services[id.service].kill(id.index, Death { at: kill.at, reason: kill.reason })
+  @facts = proof_only(@facts.after(:kill(kill)))
 }

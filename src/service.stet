@@ -63,6 +63,11 @@ spec fn awaits_replacement(containers: [Container], index: Size) -> Bool {
     and containers[index].successor is none
 }
 
+// Whether the two differ only in their links.
+spec fn is_same_life(a: Container, b: Container) -> Bool {
+  a.name == b.name and a.machine == b.machine and a.placed_at == b.placed_at and a.death == b.death
+}
+
 pub fn Service.new(name: Str) -> Service { Service { name } }
 
 pub fn Service.scale(edit self, replicas: Replicas, at: Moment) {
@@ -76,6 +81,8 @@ pub fn Service.scale(edit self, replicas: Replicas, at: Moment) {
 pub fn Service.place(edit self, name: Str, machine: Str, at: Moment) -> Size {
   claim result == old @containers.size and @containers.size == result + 1
   claim @containers[result].predecessor == (old @vacancies).first()
+  claim is_same_life(@containers[result], Container { name, machine, placed_at: at })
+  claim every i in 0..result { is_same_life(@containers[i], (old @containers)[i]) }
 
   index = @containers.size
   @containers.push(Container { name, machine, placed_at: at })
@@ -94,6 +101,11 @@ pub fn Service.place(edit self, name: Str, machine: Str, at: Moment) -> Size {
 
 pub fn Service.kill(edit self, index: Size, death: Death) {
   require index < @containers.size, @containers[index].death is none
+  claim @containers.size == old @containers.size
+  claim is_same_life(@containers[index], Container { ..(old @containers)[index], death })
+  claim every i in 0..@containers.size {
+    i == index or is_same_life(@containers[i], (old @containers)[i])
+  }
 
   @containers[index].death = death
   @running -= 1
