@@ -25,6 +25,7 @@ pub fn diagnose(machine: Machine, window: Duration) -> Cause {
   // An arrival is blamed only if the machine is over its limit, and the other tenants would fit.
   claim if result is :arrival(culprit) {
     machine.tenants.has(culprit.id)
+      and culprit.bytes == machine.tenants[culprit.id].memory
       and total(machine) > machine.limit
       and total(machine) - machine.tenants[culprit.id].memory <= machine.limit
   }

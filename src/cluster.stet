@@ -1,7 +1,7 @@
 // Replays a log, to rebuild every service and machine.
-import ./blame { Cause }
+import ./blame { Cause, Culprit }
 import ./events { BadLine, Entry, Event, Kill, Limit, Place, Sample, Scale, Source }
-import ./facts { Evicted, Facts, Live, facts_of, no_facts }
+import ./facts { Evicted, Facts, Live, facts_of, memory_on, no_facts }
 import ./machine { Machine, TooMuchMemory }
 import ./service { Container, ContainerId, Death, Service }
 
@@ -37,10 +37,38 @@ pub type Cluster {
     is_live(@services, running.id, name, @facts.running)
       and container_in(@services, running.id).death is none
   }
+  // The machines are the log's, with its latest limits.
+  claim every name: Text { @machine_by_name.has(name) == @facts.limits.has(name) }
+  claim every name, index in @machine_by_name {
+    index < @machines.size and @machines[index].name == name
+  }
+  claim every index, machine in @machines { @machine_by_name.get(machine.name) == index }
+  claim every machine in @machines { @facts.limits.get(machine.name) == machine.limit }
+  // Every running container is a tenant of its machine, with its latest memory.
+  claim every name, running in @running_by_name {
+    running.machine < @machines.size
+      and @facts.running.get(name) is some(live)
+      and @machines[running.machine].name == live.machine
+      and @machines[running.machine].tenants.get(running.id)?.memory == live.memory
+  }
+  // And a machine has no other tenants.
+  claim every index, machine in @machines {
+    every id, _ in machine.tenants {
+      is_known(@services, id)
+        and @running_by_name.get(container_in(@services, id).name) == Running { id, machine: index }
+    }
+  }
+  claim every machine in @machines { machine.used == memory_on(@facts.running, machine.name) }
   // The evictions are the log's, and each one's victim died of it.
   claim @evictions.size == @facts.evicted.size
   claim every index, eviction in @evictions {
     has_victim(@services, eviction, @facts.evicted[index])
+  }
+  claim every index, eviction in @evictions { has_load(eviction, @facts.evicted[index]) }
+  claim every index, eviction in @evictions {
+    if eviction.cause is :arrival(culprit) {
+      would_fit_without(@services, culprit, @facts.evicted[index])
+    }
   }
 
 spec fn is_known(services: [Service], id: ContainerId) -> Bool {
@@ -71,6 +99,28 @@ spec fn has_victim(services: [Service], eviction: Eviction, evicted: Evicted) ->
   is_live(services, eviction.victim, evicted.kill.container, evicted.running)
     and eviction.at == evicted.kill.at
     and container_in(services, eviction.victim).death == Death { at: eviction.at, reason: :evicted }
+}
+
+// Whether the eviction has the use and the limit that the log gives its victim's machine.
+spec fn has_load(eviction: Eviction, evicted: Evicted) -> Bool {
+  evicted.running.get(evicted.kill.container) is some(victim)
+    and eviction.used == memory_on(evicted.running, victim.machine)
+    and evicted.limits.get(victim.machine) == eviction.limit
+}
+
+// Whether the culprit was running on the victim's machine, which the log has over its limit, and
+// within it if the culprit is left out.
+spec fn would_fit_without(services: [Service], culprit: Culprit, evicted: Evicted) -> Bool {
+  if not is_known(services, culprit.id) { return false }
+  name = container_in(services, culprit.id).name
+  victim = evicted.running.get(evicted.kill.container) else return false
+  live = evicted.running.get(name) else return false
+  limit = evicted.limits.get(victim.machine) else return false
+  is_live(services, culprit.id, name, evicted.running)
+    and live.machine == victim.machine
+    and live.memory == culprit.bytes
+    and memory_on(evicted.running.without(name), victim.machine) <= limit
+    and memory_on(evicted.running, victim.machine) > limit
 }
 
 data Contradiction { problem: Text }
@@ -127,6 +177,7 @@ fn Cluster.set_limit(edit self, limit: Limit) {
   index = @machine_by_name.get_or_insert(limit.machine, @machines.size)
   if index == @machines.size { @machines.push(Machine(limit.machine, limit.memory.bytes)) }
   @machines[index].set_limit(limit.memory.bytes, limit.at)
+  @facts = proof_only(@facts.after(:limit(limit)))
 }
 
 fn Cluster.scale(edit self, scale: Scale) {
@@ -156,12 +207,15 @@ fn Cluster.place(edit self, place: Place) {
   id = ContainerId { service, index }
   @machines[machine].admit(id, place.memory.bytes, place.at)
   @running_by_name[place.container] = Running { id, machine }
+  proof facts.memory_after(@facts, :place(place))
   @facts = proof_only(@facts.after(:place(place)))
 }
 
 fn Cluster.sample(edit self, sample: Sample, source: Source) {
   running = @running_by_name.get(sample.container) else return @stray_samples.push(source)
   @machines[running.machine].measure(running.id, sample.memory.bytes, sample.at)
+  proof facts.memory_after(@facts, :sample(sample))
+  @facts = proof_only(@facts.after(:sample(sample)))
 }
 
 fn Cluster.kill(edit self, kill: Kill) {
@@ -176,5 +230,6 @@ fn Cluster.kill(edit self, kill: Kill) {
 
   @machines[machine].release(id, kill.at)
   @services[id.service].kill(id.index, Death { at: kill.at, reason: kill.reason })
+  proof facts.memory_after(@facts, :kill(kill))
   @facts = proof_only(@facts.after(:kill(kill)))
 }

@@ -2,15 +2,21 @@
 // this, so it mustn't call any of the replay's code. None of it is built.
 import ./events { Entry, Event, Kill }
 
-// A container that has been placed, and not yet killed.
-pub data Live { service: Text, machine: Text }
+// A container that has been placed and not yet killed, with its latest memory.
+pub data Live { service: Text, machine: Text, memory: Int }
 
 // A kill whose reason is `evicted`, and how things stood just before it.
-pub spec data Evicted { kill: Kill, running: SpecMap<Text, Live> }
+pub spec data Evicted { kill: Kill, running: SpecMap<Text, Live>, limits: SpecMap<Text, Int> }
 
-pub spec data Facts { running: SpecMap<Text, Live>, evicted: List<Evicted> }
+pub spec data Facts {
+  running: SpecMap<Text, Live>,
+  limits: SpecMap<Text, Int>,
+  evicted: List<Evicted>,
+}
 
-pub spec fn no_facts() -> Facts { Facts { running: SpecMap<Text, Live>(), evicted: [] } }
+pub spec fn no_facts() -> Facts {
+  Facts { running: SpecMap<Text, Live>(), limits: SpecMap<Text, Int>(), evicted: [] }
+}
 
 pub spec fn facts_of(log: [Entry]) -> Facts {
   last = log.last() else return no_facts()
@@ -19,19 +25,76 @@ pub spec fn facts_of(log: [Entry]) -> Facts {
 
 pub spec fn Facts.after(self, event: Event) -> Facts {
   match event {
-    :limit(_) | :scale(_) | :sample(_) => self
+    :limit(limit) => Facts { ..self, limits: @limits.with_entry(limit.machine, limit.memory.bytes) }
+    :scale(_) => self
     :place(place) => {
-      live = Live { service: place.service, machine: place.machine }
+      live = Live { service: place.service, machine: place.machine, memory: place.memory.bytes }
       Facts { ..self, running: @running.with_entry(place.container, live) }
+    }
+    :sample(sample) => {
+      before = @running.get(sample.container) else return self
+      live = Live { ..before, memory: sample.memory.bytes }
+      Facts { ..self, running: @running.with_entry(sample.container, live) }
     }
     :kill(kill) => {
       evicted = if kill.reason is :evicted {
-        @evicted + [Evicted { kill, running: @running }]
+        @evicted + [Evicted { kill, running: @running, limits: @limits }]
       } else {
         @evicted
       }
 
       Facts { ..self, running: @running.without(kill.container), evicted }
     }
+  }
+}
+
+// Adds up the latest memory of the containers that are running on a machine.
+pub spec fn memory_on(running: SpecMap<Text, Live>, machine: Str) -> Int {
+  running.entry_list().sum(entry => share(entry.value, machine))
+}
+
+pub spec fn share(live: Live?, machine: Str) -> Int {
+  if live is some(tenant) and tenant.machine == machine { tenant.memory } else { 0 }
+}
+
+// An event changes a machine's use only by the share of the container that it's about.
+pub proof fn memory_after(facts: Facts, event: Event) {
+  spec before = facts.running
+  spec after = facts.after(event).running
+  claim if container_of(event) is some(name) {
+    every machine: Text {
+      memory_on(after, machine) - memory_on(before, machine)
+        == share(after.get(name), machine) - share(before.get(name), machine)
+    }
+  }
+
+  name = container_of(event) else return
+  if after.get(name) is some(live) {
+    memory_with(before, name, live)
+  } else {
+    memory_without(before, name)
+  }
+}
+
+proof fn memory_with(running: SpecMap<Text, Live>, name: Text, live: Live) {
+  claim every machine: Text {
+    memory_on(running.with_entry(name, live), machine)
+      == memory_on(running, machine) - share(running.get(name), machine) + share(live, machine)
+  }
+}
+
+proof fn memory_without(running: SpecMap<Text, Live>, name: Text) {
+  claim every machine: Text {
+    memory_on(running.without(name), machine)
+      == memory_on(running, machine) - share(running.get(name), machine)
+  }
+}
+
+pub spec fn container_of(event: Event) -> Text? {
+  match event {
+    :place(place) => place.container
+    :sample(sample) => sample.container
+    :kill(kill) => kill.container
+    :limit(_) | :scale(_) => none
   }
 }

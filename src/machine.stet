@@ -34,6 +34,13 @@ pub type Machine {
   claim @used == @tenants.values().sum(tenant => tenant.memory)
   claim (@overload is not none) == (@used > @limit)
 
+// Whether `id` now has that memory, or is gone if it's none, and the other tenants are as before.
+pub spec fn Machine.has_changed(self, before: Machine, id: ContainerId, memory: Int?) -> Bool {
+  @tenants.get(id)?.memory == memory and every other: ContainerId {
+    other == id or @tenants.get(other) == before.tenants.get(other)
+  }
+}
+
 pub fn Machine.new(name: Str, limit: ByteCount) -> Machine { Machine { name, limit } }
 
 pub fn Machine.set_limit(edit self, limit: ByteCount, at: Moment) {
@@ -43,6 +50,11 @@ pub fn Machine.set_limit(edit self, limit: ByteCount, at: Moment) {
 
 pub fn Machine.admit(edit self, id: ContainerId, memory: ByteCount, at: Moment) {
   require not @tenants.has(id)
+  claim fails == (old @used + memory > Int.max_value())
+  claim if fails { identical(self, old self) }
+  claim if succeeds {
+    @used == old @used + memory and @has_changed(old self, id, memory)
+  }
 
   used = @used.checked_add(memory) else fail TooMuchMemory {}
   @overload = @overload_after(used, @limit, at)
@@ -53,6 +65,11 @@ pub fn Machine.admit(edit self, id: ContainerId, memory: ByteCount, at: Moment) 
 
 pub fn Machine.measure(edit self, id: ContainerId, memory: ByteCount, at: Moment) {
   require @tenants.has(id)
+  claim fails == (old @used - (old @tenants)[id].memory + memory > Int.max_value())
+  claim if fails { identical(self, old self) }
+  claim if succeeds {
+    @used == old @used - (old @tenants)[id].memory + memory and @has_changed(old self, id, memory)
+  }
 
   used = (@used - @tenants[id].memory).checked_add(memory) else fail TooMuchMemory {}
   @overload = @overload_after(used, @limit, at)
@@ -62,6 +79,7 @@ pub fn Machine.measure(edit self, id: ContainerId, memory: ByteCount, at: Moment
 
 pub fn Machine.release(edit self, id: ContainerId, at: Moment) {
   require @tenants.has(id)
+  claim @used == old @used - (old @tenants)[id].memory and @has_changed(old self, id, none)
 
   used = @used - @tenants[id].memory
   @overload = @overload_after(used, @limit, at)
