@@ -1,7 +1,7 @@
 // Replays a log, to rebuild every service and machine.
 import ./blame { Cause, Culprit }
 import ./events { BadLine, Entry, Event, Kill, Limit, Place, Sample, Scale, Source }
-import ./facts { Evicted, Facts, Live, facts_of, memory_on, no_facts }
+import ./facts { Evicted, Facts, Live, facts_of, is_consistent, memory_on, no_facts }
 import ./machine { Machine, TooMuchMemory }
 import ./service { Container, ContainerId, Death, Service }
 
@@ -31,6 +31,7 @@ pub type Cluster {
       eviction.used - culprit.bytes <= eviction.limit < eviction.used
     }
   }
+  claim every name: Text { @service_by_name.has(name) == @facts.wanted.has(name) }
   // The running containers are the log's.
   claim every name: Text { @running_by_name.has(name) == @facts.running.has(name) }
   claim every name, running in @running_by_name {
@@ -134,9 +135,20 @@ pub fn replay(entries: [Entry], window: Duration) -> Cluster {
   // With the claims on Cluster, this ties the result to the log.
   claim if succeeds { identical(result.facts, facts_of(entries)) }
 
+  // A log is refused only if it contradicts itself, and then at the first event that does.
+  claim succeeds == is_consistent(entries)
+  claim if fails BadLine(bad) {
+    any at, entry in entries {
+      bad.source == entry.source
+        and facts_of(entries[..at]).rules_out(entry.event)
+        and is_consistent(entries[..at])
+    }
+  }
+
   var cluster = Cluster { window }
   for at, entry in entries {
     invariant identical(cluster.facts, facts_of(entries[..at]))
+    invariant is_consistent(entries[..at])
 
     cluster.apply(entry.event, entry.source) catch e {
       problem: Text = match e {
@@ -162,6 +174,7 @@ fn Cluster.apply(edit self, event: Event, source: Source) {
   claim if not is_eviction(event) { @evictions == old @evictions }
   claim if succeeds and is_eviction(event) { @evictions.size == old @evictions.size + 1 }
   claim if succeeds { identical(@facts, (old @facts).after(event)) }
+  claim fails == (old @facts).rules_out(event)
 
   @end = event.at()
   match event {
@@ -184,6 +197,7 @@ fn Cluster.scale(edit self, scale: Scale) {
   index = @service_by_name.get_or_insert(scale.service, @services.size)
   if index == @services.size { @services.push(Service(scale.service)) }
   @services[index].scale(scale.replicas, scale.at)
+  @facts = proof_only(@facts.after(:scale(scale)))
 }
 
 fn Cluster.place(edit self, place: Place) {

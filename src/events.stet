@@ -67,9 +67,15 @@ pub fn parse_line(line: [u8], source: Source) -> Entry? {
   Entry { event, source }
 }
 
+pub spec fn is_in_order(entries: [Entry]) -> Bool {
+  every i in 1..entries.size { entries[i - 1].event.at() <= entries[i].event.at() }
+}
+
 // Sorts by time. Within an instant, limits and scaling decisions come first, since the other events
 // depend on them, and the rest stay in the order that they were read.
 pub fn sort_by_time(edit entries: List<Entry>) {
+  claim is_permutation(entries, old entries) and is_in_order(entries)
+
   entries.sort_by_int(entry => {
     is_setting = entry.event is :limit(_) | :scale(_)
     entry.event.at().micros() * 2 + if is_setting { 0 } else { 1 }

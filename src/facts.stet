@@ -11,11 +11,17 @@ pub spec data Evicted { kill: Kill, running: SpecMap<Text, Live>, limits: SpecMa
 pub spec data Facts {
   running: SpecMap<Text, Live>,
   limits: SpecMap<Text, Int>,
+  wanted: SpecMap<Text, Int>,
   evicted: List<Evicted>,
 }
 
 pub spec fn no_facts() -> Facts {
-  Facts { running: SpecMap<Text, Live>(), limits: SpecMap<Text, Int>(), evicted: [] }
+  Facts {
+    running: SpecMap<Text, Live>(),
+    limits: SpecMap<Text, Int>(),
+    wanted: SpecMap<Text, Int>(),
+    evicted: [],
+  }
 }
 
 pub spec fn facts_of(log: [Entry]) -> Facts {
@@ -26,7 +32,7 @@ pub spec fn facts_of(log: [Entry]) -> Facts {
 pub spec fn Facts.after(self, event: Event) -> Facts {
   match event {
     :limit(limit) => Facts { ..self, limits: @limits.with_entry(limit.machine, limit.memory.bytes) }
-    :scale(_) => self
+    :scale(scale) => Facts { ..self, wanted: @wanted.with_entry(scale.service, scale.replicas) }
     :place(place) => {
       live = Live { service: place.service, machine: place.machine, memory: place.memory.bytes }
       Facts { ..self, running: @running.with_entry(place.container, live) }
@@ -46,6 +52,24 @@ pub spec fn Facts.after(self, event: Event) -> Facts {
       Facts { ..self, running: @running.without(kill.container), evicted }
     }
   }
+}
+
+// Whether the event can't come next, or would give a machine more memory than can be counted.
+pub spec fn Facts.rules_out(self, event: Event) -> Bool {
+  match event {
+    :limit(_) | :scale(_) => false
+    :place(place) => @running.has(place.container)
+      or not @wanted.has(place.service)
+      or not @limits.has(place.machine)
+      or memory_on(@running, place.machine) + place.memory.bytes > Int.max_value()
+    :sample(sample) => @running.get(sample.container) is some(live)
+      and memory_on(@running, live.machine) - live.memory + sample.memory.bytes > Int.max_value()
+    :kill(kill) => not @running.has(kill.container)
+  }
+}
+
+pub spec fn is_consistent(log: [Entry]) -> Bool {
+  every at, entry in log { not facts_of(log[..at]).rules_out(entry.event) }
 }
 
 // Adds up the latest memory of the containers that are running on a machine.

@@ -32,6 +32,10 @@ fn read_file(path: Path?, file: Int, edit entries: List<Entry>) {
 }
 
 fn read_logs(files: [cli.FileOrDash]) -> List<Entry> {
+  claim if succeeds {
+    events.parse_line never failed and events.is_in_order(result)
+  }
+
   var entries = List<Entry>()
   if files.is_empty() { read_file(none, 0, edit entries) }
   for index, file in files { read_file(file.path(), index, edit entries) }
@@ -49,6 +53,11 @@ fn report_error(exit_code: u8, message: Str) -> u8 {
 }
 
 fn run(options: Options) -> Text {
+  // Whatever was asked for, there's no output unless the whole log was read and replayed.
+  claim if succeeds {
+    any read_logs(_) returned log { cluster.replay(log, _) returned _ }
+  }
+
   entries = read_logs(options.files)
   history = cluster.replay(entries, options.window)
   if history.stray_samples.first() is some(first) {
@@ -71,6 +80,8 @@ fn run(options: Options) -> Text {
 }
 
 fn main() -> u8 {
+  claim before io.with_stdout(_) { run returned _ }
+
   options = cli.read<Options>("hog") catch e { return cli.report(e) }
   output = run(options) catch e {
     return match e {
