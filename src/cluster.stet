@@ -1,7 +1,9 @@
 // Replays a log, to rebuild every service and machine.
 import ./blame { Cause, Culprit }
 import ./events { BadLine, Entry, Event, Kill, Limit, Place, Sample, Scale, Source }
-import ./facts { Evicted, Facts, Live, facts_of, is_consistent, memory_on, no_facts }
+import ./facts {
+  Evicted, Facts, Live, copies_of, facts_of, is_consistent, memory_on, micros_short, no_facts,
+}
 import ./machine { Machine, TooMuchMemory }
 import ./service { Container, ContainerId, Death, Service }
 
@@ -32,6 +34,9 @@ pub type Cluster {
     }
   }
   claim every name: Text { @service_by_name.has(name) == @facts.wanted.has(name) }
+  claim every index, service in @services { @service_by_name.get(service.name) == index }
+  claim every service in @services { @facts.wanted.get(service.name) == service.wanted }
+  claim every service in @services { service.running == copies_of(@facts.running, service.name) }
   // The running containers are the log's.
   claim every name: Text { @running_by_name.has(name) == @facts.running.has(name) }
   claim every name, running in @running_by_name {
@@ -126,8 +131,8 @@ spec fn would_fit_without(services: [Service], culprit: Culprit, evicted: Evicte
 
 data Contradiction { problem: Text }
 
-// The entries have to be sorted by time.
 pub fn replay(entries: [Entry], window: Duration) -> Cluster {
+  proved require events.is_in_order(entries)
   claim if succeeds {
     result.evictions.size == entries.count(entry => is_eviction(entry.event))
   }
@@ -145,10 +150,14 @@ pub fn replay(entries: [Entry], window: Duration) -> Cluster {
     }
   }
 
+  // A service's time below strength is the time that it ran fewer containers than it wanted.
+  claim if succeeds { result.has_shortages_of(entries) }
+
   var cluster = Cluster { window }
   for at, entry in entries {
     invariant identical(cluster.facts, facts_of(entries[..at]))
     invariant is_consistent(entries[..at])
+    invariant cluster.has_shortages_of(entries[..at])
 
     cluster.apply(entry.event, entry.source) catch e {
       problem: Text = match e {
@@ -163,6 +172,25 @@ pub fn replay(entries: [Entry], window: Duration) -> Cluster {
   cluster
 }
 
+spec fn Cluster.has_shortages_of(self, log: [Entry]) -> Bool {
+  last = log.last() else return @services.is_empty()
+  @end == last.event.at() and every service in @services {
+    service.shortages.began_by(@end)
+      and service.shortages.micros_until(@end) == micros_short(log, service.name)
+  }
+}
+
+// Whether each service keeps its name and its past shortages, and a new one has had none.
+spec fn keeps_shortages(services: [Service], before: [Service], at: Moment) -> Bool {
+  services.size >= before.size and every index, service in services {
+    if before.get(index) is some(earlier) {
+      service.name == earlier.name and service.shortages.continues(earlier.shortages, at)
+    } else {
+      service.shortages.began_by(at) and service.shortages.micros_until(at) == 0
+    }
+  }
+}
+
 spec fn is_eviction(event: Event) -> Bool { event is :kill(kill) and kill.reason is :evicted }
 
 pub fn Cluster.container(self, id: ContainerId) -> read Container {
@@ -175,6 +203,8 @@ fn Cluster.apply(edit self, event: Event, source: Source) {
   claim if succeeds and is_eviction(event) { @evictions.size == old @evictions.size + 1 }
   claim if succeeds { identical(@facts, (old @facts).after(event)) }
   claim fails == (old @facts).rules_out(event)
+  claim @end == event.at()
+  claim if succeeds { keeps_shortages(@services, old @services, event.at()) }
 
   @end = event.at()
   match event {
@@ -217,11 +247,13 @@ fn Cluster.place(edit self, place: Place) {
   machine = @machine_by_name.get(place.machine)
     else fail Contradiction { problem: "machine {place.machine} has had no limit event yet" }
 
-  index = @services[service].place(place.container, place.machine, place.at)
-  id = ContainerId { service, index }
+  // The machine goes first, since it may refuse.
+  id = ContainerId { service, index: @services[service].containers.size }
   @machines[machine].admit(id, place.memory.bytes, place.at)
+  _ = @services[service].place(place.container, place.machine, place.at)
   @running_by_name[place.container] = Running { id, machine }
   proof facts.memory_after(@facts, :place(place))
+  proof facts.copies_after(@facts, :place(place))
   @facts = proof_only(@facts.after(:place(place)))
 }
 
@@ -229,6 +261,7 @@ fn Cluster.sample(edit self, sample: Sample, source: Source) {
   running = @running_by_name.get(sample.container) else return @stray_samples.push(source)
   @machines[running.machine].measure(running.id, sample.memory.bytes, sample.at)
   proof facts.memory_after(@facts, :sample(sample))
+  proof facts.copies_after(@facts, :sample(sample))
   @facts = proof_only(@facts.after(:sample(sample)))
 }
 
@@ -245,5 +278,6 @@ fn Cluster.kill(edit self, kill: Kill) {
   @machines[machine].release(id, kill.at)
   @services[id.service].kill(id.index, Death { at: kill.at, reason: kill.reason })
   proof facts.memory_after(@facts, :kill(kill))
+  proof facts.copies_after(@facts, :kill(kill))
   @facts = proof_only(@facts.after(:kill(kill)))
 }

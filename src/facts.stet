@@ -72,6 +72,24 @@ pub spec fn is_consistent(log: [Entry]) -> Bool {
   every at, entry in log { not facts_of(log[..at]).rules_out(entry.event) }
 }
 
+pub spec fn copies_of(running: SpecMap<Text, Live>, service: Str) -> Int {
+  running.entry_list().count(entry => entry.value.service == service)
+}
+
+pub spec fn Facts.is_short(self, service: Text) -> Bool {
+  copies_of(@running, service) < (@wanted.get(service) else 0)
+}
+
+// Adds up the gaps between events in which the service ran fewer containers than it wanted.
+pub spec fn micros_short(log: [Entry], service: Text) -> Int {
+  claim facts_of(log).wanted.has(service) or result == 0
+
+  if log.size < 2 { return 0 }
+  before = log[..log.size - 1]
+  gap = log[log.size - 1].event.at().micros() - log[log.size - 2].event.at().micros()
+  micros_short(before, service) + if facts_of(before).is_short(service) { gap } else { 0 }
+}
+
 // Adds up the latest memory of the containers that are running on a machine.
 pub spec fn memory_on(running: SpecMap<Text, Live>, machine: Str) -> Int {
   running.entry_list().sum(entry => share(entry.value, machine))
@@ -120,5 +138,43 @@ pub spec fn container_of(event: Event) -> Text? {
     :sample(sample) => sample.container
     :kill(kill) => kill.container
     :limit(_) | :scale(_) => none
+  }
+}
+
+pub spec fn copy_count(live: Live?, service: Str) -> Int {
+  if live is some(copy_of) and copy_of.service == service { 1 } else { 0 }
+}
+
+pub proof fn copies_after(facts: Facts, event: Event) {
+  spec before = facts.running
+  spec after = facts.after(event).running
+  claim if container_of(event) is some(name) {
+    every service: Text {
+      copies_of(after, service) - copies_of(before, service)
+        == copy_count(after.get(name), service) - copy_count(before.get(name), service)
+    }
+  }
+
+  name = container_of(event) else return
+  if after.get(name) is some(live) {
+    copies_with(before, name, live)
+  } else {
+    copies_without(before, name)
+  }
+}
+
+proof fn copies_with(running: SpecMap<Text, Live>, name: Text, live: Live) {
+  claim every service: Text {
+    copies_of(running.with_entry(name, live), service)
+      == copies_of(running, service)
+        - copy_count(running.get(name), service)
+        + copy_count(live, service)
+  }
+}
+
+proof fn copies_without(running: SpecMap<Text, Live>, name: Text) {
+  claim every service: Text {
+    copies_of(running.without(name), service)
+      == copies_of(running, service) - copy_count(running.get(name), service)
   }
 }

@@ -7,6 +7,7 @@ import ./cluster { Cluster, Eviction }
 import ./events { Reason }
 import ./offenders
 import ./service { Container, ContainerId, Service }
+import ./shortages
 
 const max_machines_named = 5
 
@@ -144,9 +145,16 @@ fn short_list(machines: [Text]) -> Text {
 data Strength { service: read Service, below: Duration, spells: Int, longest: Duration }
 
 fn strength(service: Service, end: Moment) -> Strength {
+  // A Duration stops at 2^60 microseconds, which is the longest time between any two Moments.
+  claim if service.shortages.began_by(end) {
+    result.below.micros() == min(service.shortages.micros_until(end), 1 << 60)
+  }
+
   spells = service.shortages.spells(end)
   var below = 0s, longest = 0s
-  for spell in spells {
+  for at, spell in spells {
+    invariant below.micros() == min(shortages.micros_in(spells[..at]), 1 << 60)
+
     below += spell.length()
     longest = max(longest, spell.length())
   }

@@ -52,6 +52,7 @@ pub type Service {
   }
   claim every index in @spares_from..@containers.size { @containers[index].predecessor is none }
   claim @running == @containers.count(container => container.death is none)
+  claim @shortages.is_short() == (@running < @wanted)
 
 spec fn is_replaceable(container: Container) -> Bool {
   container.death is some(death) and death.reason != :scale_down
@@ -71,6 +72,8 @@ spec fn is_same_life(a: Container, b: Container) -> Bool {
 pub fn Service.new(name: Str) -> Service { Service { name } }
 
 pub fn Service.scale(edit self, replicas: Replicas, at: Moment) {
+  claim @shortages.continues(old @shortages, at)
+
   while @vacancies.size > max(replicas - @running, 0) { @vacancies.pop_back() }
   @wanted = replicas
   @shortages.record(at, @running < @wanted)
@@ -83,6 +86,7 @@ pub fn Service.place(edit self, name: Str, machine: Str, at: Moment) -> Size {
   claim @containers[result].predecessor == (old @vacancies).first()
   claim is_same_life(@containers[result], Container { name, machine, placed_at: at })
   claim every i in 0..result { is_same_life(@containers[i], (old @containers)[i]) }
+  claim @running == old @running + 1 and @shortages.continues(old @shortages, at)
 
   index = @containers.size
   @containers.push(Container { name, machine, placed_at: at })
@@ -101,6 +105,7 @@ pub fn Service.place(edit self, name: Str, machine: Str, at: Moment) -> Size {
 
 pub fn Service.kill(edit self, index: Size, death: Death) {
   require index < @containers.size, @containers[index].death is none
+  claim @running == old @running - 1 and @shortages.continues(old @shortages, death.at)
   claim @containers.size == old @containers.size
   claim is_same_life(@containers[index], Container { ..(old @containers)[index], death })
   claim every i in 0..@containers.size {
