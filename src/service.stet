@@ -43,6 +43,8 @@ pub type Service {
       successor < @containers.size and @containers[successor].predecessor == index
     }
   }
+  // A replacement was placed after its predecessor, so a chain can't run in a circle.
+  claim every index, container in @containers { (container.successor else index + 1) > index }
   // A container that's still running, or that was scaled down, is never shown as replaced.
   claim every container in @containers { container.successor is none or is_replaceable(container) }
   claim every i in 0..@vacancies.size { awaits_replacement(@containers, @vacancies[i]) }
