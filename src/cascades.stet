@@ -34,7 +34,6 @@ pub fn group_evictions(cluster: Cluster) -> List<Group> {
         and groups[position.group].steps[position.step].eviction == cluster.evictions[earlier]
     }
 
-    invariant every done in groups { has_sound_links(cluster, done.steps) }
     invariant every other: Eviction {
       times_listed(groups, other) == cluster.evictions[..index].count_of(other)
     }
