@@ -25,13 +25,9 @@ pub type Cluster {
   running_by_name: Map<Text, Running> = Map(),
   facts: ProofOnly<Facts> = proof_only(no_facts()),  // What the log has said so far.
 }
+  // The services are the log's, and want and run as many containers as it says.
   claim every name, index in @service_by_name {
     index < @services.size and @services[index].name == name
-  }
-  claim every eviction in @evictions {
-    if eviction.cause is :arrival(culprit) {
-      eviction.used - culprit.bytes <= eviction.limit < eviction.used
-    }
   }
   claim every name: Text { @service_by_name.has(name) == @facts.wanted.has(name) }
   claim every index, service in @services { @service_by_name.get(service.name) == index }
@@ -71,68 +67,23 @@ pub type Cluster {
     has_victim(@services, eviction, @facts.evicted[index])
   }
   claim every index, eviction in @evictions { has_load(eviction, @facts.evicted[index]) }
+  // An arrival is blamed only if the machine would have been within its limit without it.
+  claim every eviction in @evictions {
+    if eviction.cause is :arrival(culprit) {
+      eviction.used - culprit.bytes <= eviction.limit < eviction.used
+    }
+  }
   claim every index, eviction in @evictions {
     if eviction.cause is :arrival(culprit) {
       would_fit_without(@services, culprit, @facts.evicted[index])
     }
   }
 
-spec fn is_known(services: [Service], id: ContainerId) -> Bool {
-  id.service < services.size and id.index < services[id.service].containers.size
-}
-
-spec fn container_in(services: [Service], id: ContainerId) -> Container {
-  require is_known(services, id)
-
-  services[id.service].containers[id.index]
-}
-
-// Whether `id` has the name, the service and the machine of a running container.
-spec fn is_live(
-  services: [Service],
-  id: ContainerId,
-  name: Str,
-  running: SpecMap<Text, Live>,
-) -> Bool {
-  is_known(services, id)
-    and container_in(services, id).name == name
-    and running.get(name) is some(live)
-    and services[id.service].name == live.service
-    and container_in(services, id).machine == live.machine
-}
-
-spec fn has_victim(services: [Service], eviction: Eviction, evicted: Evicted) -> Bool {
-  is_live(services, eviction.victim, evicted.kill.container, evicted.running)
-    and eviction.at == evicted.kill.at
-    and container_in(services, eviction.victim).death == Death { at: eviction.at, reason: :evicted }
-}
-
-// Whether the eviction has the use and the limit that the log gives its victim's machine.
-spec fn has_load(eviction: Eviction, evicted: Evicted) -> Bool {
-  evicted.running.get(evicted.kill.container) is some(victim)
-    and eviction.used == memory_on(evicted.running, victim.machine)
-    and evicted.limits.get(victim.machine) == eviction.limit
-}
-
-// Whether the culprit was running on the victim's machine, which the log has over its limit, and
-// within it if the culprit is left out.
-spec fn would_fit_without(services: [Service], culprit: Culprit, evicted: Evicted) -> Bool {
-  if not is_known(services, culprit.id) { return false }
-  name = container_in(services, culprit.id).name
-  victim = evicted.running.get(evicted.kill.container) else return false
-  live = evicted.running.get(name) else return false
-  limit = evicted.limits.get(victim.machine) else return false
-  is_live(services, culprit.id, name, evicted.running)
-    and live.machine == victim.machine
-    and live.memory == culprit.bytes
-    and memory_on(evicted.running.without(name), victim.machine) <= limit
-    and memory_on(evicted.running, victim.machine) > limit
-}
-
 data Contradiction { problem: Text }
 
 pub fn replay(entries: [Entry], window: Duration) -> Cluster {
   proved require events.is_in_order(entries)
+
   claim if succeeds {
     result.evictions.size == entries.count(entry => is_eviction(entry.event))
   }
@@ -171,27 +122,6 @@ pub fn replay(entries: [Entry], window: Duration) -> Cluster {
 
   cluster
 }
-
-spec fn Cluster.has_shortages_of(self, log: [Entry]) -> Bool {
-  last = log.last() else return @services.is_empty()
-  @end == last.event.at() and every service in @services {
-    service.shortages.began_by(@end)
-      and service.shortages.micros_until(@end) == micros_short(log, service.name)
-  }
-}
-
-// Whether each service keeps its name and its past shortages, and a new one has had none.
-spec fn keeps_shortages(services: [Service], before: [Service], at: Moment) -> Bool {
-  services.size >= before.size and every index, service in services {
-    if before.get(index) is some(earlier) {
-      service.name == earlier.name and service.shortages.continues(earlier.shortages, at)
-    } else {
-      service.shortages.began_by(at) and service.shortages.micros_until(at) == 0
-    }
-  }
-}
-
-spec fn is_eviction(event: Event) -> Bool { event is :kill(kill) and kill.reason is :evicted }
 
 pub fn Cluster.container(self, id: ContainerId) -> read Container {
   @services[id.service].containers[id.index]
@@ -281,3 +211,78 @@ fn Cluster.kill(edit self, kill: Kill) {
   proof facts.copies_after(@facts, :kill(kill))
   @facts = proof_only(@facts.after(:kill(kill)))
 }
+
+// The rest of this file defines the terms that the claims use.
+
+spec fn is_known(services: [Service], id: ContainerId) -> Bool {
+  id.service < services.size and id.index < services[id.service].containers.size
+}
+
+spec fn container_in(services: [Service], id: ContainerId) -> Container {
+  require is_known(services, id)
+
+  services[id.service].containers[id.index]
+}
+
+// Whether `id` has the name, the service and the machine of a running container.
+spec fn is_live(
+  services: [Service],
+  id: ContainerId,
+  name: Str,
+  running: SpecMap<Text, Live>,
+) -> Bool {
+  is_known(services, id)
+    and container_in(services, id).name == name
+    and running.get(name) is some(live)
+    and services[id.service].name == live.service
+    and container_in(services, id).machine == live.machine
+}
+
+spec fn has_victim(services: [Service], eviction: Eviction, evicted: Evicted) -> Bool {
+  is_live(services, eviction.victim, evicted.kill.container, evicted.running)
+    and eviction.at == evicted.kill.at
+    and container_in(services, eviction.victim).death == Death { at: eviction.at, reason: :evicted }
+}
+
+// Whether the eviction has the use and the limit that the log gives its victim's machine.
+spec fn has_load(eviction: Eviction, evicted: Evicted) -> Bool {
+  evicted.running.get(evicted.kill.container) is some(victim)
+    and eviction.used == memory_on(evicted.running, victim.machine)
+    and evicted.limits.get(victim.machine) == eviction.limit
+}
+
+// Whether the culprit was running on the victim's machine, which the log has over its limit, and
+// within it if the culprit is left out.
+spec fn would_fit_without(services: [Service], culprit: Culprit, evicted: Evicted) -> Bool {
+  if not is_known(services, culprit.id) { return false }
+  name = container_in(services, culprit.id).name
+  victim = evicted.running.get(evicted.kill.container) else return false
+  live = evicted.running.get(name) else return false
+  limit = evicted.limits.get(victim.machine) else return false
+  is_live(services, culprit.id, name, evicted.running)
+    and live.machine == victim.machine
+    and live.memory == culprit.bytes
+    and memory_on(evicted.running.without(name), victim.machine) <= limit
+    and memory_on(evicted.running, victim.machine) > limit
+}
+
+spec fn Cluster.has_shortages_of(self, log: [Entry]) -> Bool {
+  last = log.last() else return @services.is_empty()
+  @end == last.event.at() and every service in @services {
+    service.shortages.began_by(@end)
+      and service.shortages.micros_until(@end) == micros_short(log, service.name)
+  }
+}
+
+// Whether each service keeps its name and its past shortages, and a new one has had none.
+spec fn keeps_shortages(services: [Service], before: [Service], at: Moment) -> Bool {
+  services.size >= before.size and every index, service in services {
+    if before.get(index) is some(earlier) {
+      service.name == earlier.name and service.shortages.continues(earlier.shortages, at)
+    } else {
+      service.shortages.began_by(at) and service.shortages.micros_until(at) == 0
+    }
+  }
+}
+
+spec fn is_eviction(event: Event) -> Bool { event is :kill(kill) and kill.reason is :evicted }
