@@ -94,14 +94,39 @@ for, up to the log's last event.
 
 ## What's proved, and what's tested
 
-Proved, for every log that's accepted:
+The proofs begin once the lines have been read as events, and end before the findings are put into
+words. They compare a replay with src/facts.stet, which says in the plainest way what a log means.
+They cover the runs that finish, and don't rule out a crash.
+
+**Proved, for every log:**
 
 - A container replaces at most one predecessor, from the same service, and none is replaced twice. A
-  container that's still running, or that was scaled down, is never replaced.
-- There's one eviction for each kill whose reason is `evicted`, and no other event makes one.
-- An arrival is blamed only if the machine is over its limit, and its other tenants would fit.
+  container that's still running, or that was scaled down, is never replaced. Which predecessor is
+  chosen is only tested.
+- The evictions are exactly the kills whose reason is `evicted`, in order. Each has that kill's time,
+  and its victim is the container that was killed, with the service and machine of its placement.
+- A machine's tenants are exactly the containers that the log has running on it, each with its latest
+  memory. An eviction records their total and the machine's latest limit, from just before the kill.
+- An arrival is blamed only if it's running on the victim's machine, which is over its limit, and the
+  log's other containers there would fit. Finding out which containers didn't fit when they arrived,
+  and choosing among them, is only tested.
+- Each eviction is in exactly one group, once. A step is linked only to an earlier step of its group,
+  whose victim's replacement is blamed for it: for arriving, or for growth that overloaded the machine
+  within `--window` of its move. That the groups keep every such link, and which other evictions share
+  a group, is only tested.
+- A service's total time below strength is exactly the time that the log has it running fewer
+  containers than it wanted. Its number of spells, and the longest, are only tested.
+- The events are replayed in order of time. They're refused exactly when one contradicts those before
+  it, or gives a machine more memory than can be counted, and the error is about the first that does.
+  The report, `--follow` and `--tenants-at` print only if no line failed to parse, and all the events
+  that were read have been replayed.
 
-Only tested: reading, sorting and refusing a log, keeping each machine's tenants and their memory up
-to date, which predecessor is chosen, the other causes, cascades, repeat offenders, time below
-strength and the printed report. Replacements, causes and time below strength are also compared with
-a slow model on random logs.
+**Only tested:** reading the lines and their numbers, the order within one instant, when an overload
+begins and ends, the causes other than an arrival, repeat offenders, where `--tenants-at` cuts the
+log, the chains of `--follow`, the wording and order of all that's printed, and the exit codes.
+
+Besides examples, the tests give the command shuffled random logs, under several windows, and compare
+its whole output with a slow model's (src/model.tests, src/printed.tests). That covers the report,
+`--follow` and `--tenants-at`. Those logs are small and valid, and never use a name twice, so bad
+lines, skipped samples and reused names have only examples. A script runs a million events through
+the built program.
