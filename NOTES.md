@@ -39,6 +39,7 @@
 - Cascades are listed largest first, offenders by their overloads and then their evictions, and
   services by their time below strength. Ties go to the earlier cascade, or the first name. An
   offender's row names its first five machines.
+- Other evictions are listed by time. Within one instant, those that share a culprit stay together.
 - Time below strength includes first starts, scale-ups and gaps in upgrades. A shortage or a recovery
   that lasts no time neither makes a spell nor splits one.
 - `--follow` and `--tenants-at` print in place of the report, and can't be combined. Both check the

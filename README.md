@@ -110,10 +110,10 @@ They cover the runs that finish, and don't rule out a crash.
 - An arrival is blamed only if it's running on the victim's machine, which is over its limit, and the
   log's other containers there would fit. Finding out which containers didn't fit when they arrived,
   and choosing among them, is only tested.
-- Each eviction is in exactly one group, once. A step is linked only to an earlier step of its group,
-  whose victim's replacement is blamed for it: for arriving, or for growth that overloaded the machine
-  within `--window` of its move. That the groups keep every such link, and which other evictions share
-  a group, is only tested.
+- Evictions are put into groups, which print as cascades or as other evictions, and none is lost or
+  repeated in that. One is linked only to an earlier one in its group, whose victim's replacement is
+  blamed for it: for arriving, or for growth that overloaded the machine within `--window` of its
+  move. That the groups keep every such link, and which others share a group, is only tested.
 - A service's total time below strength is exactly the time that the log has it running fewer
   containers than it wanted. Its number of spells, and the longest, are only tested.
 - The events are replayed in order of time. They're refused exactly when one contradicts those before
