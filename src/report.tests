@@ -51,6 +51,22 @@ test "an eviction outside any cascade is listed with its cause" {
   expect text.ends_with("\n    cause: {cause}\n    not replaced\n")
 }
 
+// Returns the cause that's printed when a-1 is evicted after these lines.
+fn cause_after(lines: Str) -> Text {
+  text = overview_of([lines, "9 kill a-1 evicted"])
+  cause = text.cut_text("cause: ").1 else panic("an eviction has a cause")
+  cause.lines()[0]
+}
+
+test "what a container arrived with is told apart from what it used later" {
+  expect cause_after("1 place b-2 m 7\n2 sample b-2 9")
+    == "b-2 (b) arrived with 7 B and grew to 9 B, as an added copy"
+  expect cause_after("1 place b-2 m 9\n2 sample b-2 7")
+    == "b-2 (b) arrived with 9 B and shrank to 7 B, as an added copy"
+  expect cause_after("1 sample a-1 11\n2 place b-2 m 1\n3 sample b-2 6")
+    == "no one container; arrivals added 1 B and growth added 12 B"
+}
+
 test "planned kills are counted apart from evictions" {
   expect overview_of(["1 kill a-1 upgrade", "1 kill b-1 scale_down"]).lines()[0]
     == "2 containers of 2 services on 2 machines: 0 evicted, 1 upgraded, 1 scaled down, 0 crashed"
