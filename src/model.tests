@@ -278,6 +278,17 @@ test "each eviction is reported once, after the one whose replacement caused it"
   }
 }
 
+// This reads the log's own lines, so it holds whatever the model's rules for blame are.
+test "a container is only said to have arrived with the memory of its placement" (seed: u64) {
+  world = random_world(seed)
+  for line in report.overview(world.replay()).lines() {
+    ["cause:", name, _, "arrived", "with", bytes, ..] = line.words().list() else continue
+    placement = world.script.first_where(event => event.contains(" place {name} "))
+      else panic("{name} was placed")
+    expect placement.words().last() == bytes
+  }
+}
+
 // Returns, for each eviction, the position of the earlier one that led to it.
 fn World.parents(self) -> List<Int?> {
   replacements = List.filled_by(services, service => joins(self, service))
