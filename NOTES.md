@@ -31,6 +31,9 @@
 - An arrival "didn't fit" if the machine has been over its limit ever since, and it's judged by its
   memory at the eviction. Of several that are each enough, the first is blamed. A tie in growth goes to
   the later arrival.
+- A blamed arrival is shown with the memory of its placement, and with what it grew or shrank to, if
+  that prints differently. Where no one container is blamed, what an arrival gained after its
+  placement counts as growth.
 - A container can be blamed for its own eviction, which counts against its service as an offender.
 - An overload ends as soon as the machine is within its limit, even if another begins in that instant.
 - Evictions that are blamed on one container in one overload share a cascade. They're a cascade only

@@ -2,8 +2,12 @@
 import ./machine { Machine, Overload, Tenant }
 import ./service { ContainerId }
 
-// `bytes` is what the container added, and `overload` is the one that it's blamed for.
-pub data Culprit { id: ContainerId, bytes: Int, overload: Overload }
+pub data Culprit {
+  id: ContainerId,
+  bytes: Int,  // Its growth, or for an arrival, all of its memory at the eviction.
+  placed_with: Int,
+  overload: Overload,  // The one that it's blamed for.
+}
 
 pub type Cause =
   | arrival(Culprit)
@@ -53,7 +57,9 @@ pub fn diagnose(machine: Machine, window: Duration) -> Cause {
   var arrived = 0, grown = 0
   for _, tenant in machine.tenants {
     if did_not_fit(tenant, overload) {
-      arrived += tenant.memory
+      brought = min(tenant.placed_with, tenant.memory)
+      arrived += brought
+      grown += tenant.memory - brought
     } else {
       grown += tenant.growth_since(start)
     }
@@ -80,7 +86,7 @@ fn decisive_arrival(machine: Machine, overload: Overload) -> Culprit? {
     }
 
     if first is none or tenant.arrival < first_arrival {
-      first = Culprit { id, bytes: tenant.memory, overload }
+      first = Culprit { id, bytes: tenant.memory, placed_with: tenant.placed_with, overload }
       first_arrival = tenant.arrival
     }
   }
@@ -96,7 +102,7 @@ fn decisive_growth(machine: Machine, overload: Overload, start: Moment) -> Culpr
     bytes = tenant.growth_since(start)
     if not would_fit_without(machine, bytes) { continue }
     if largest is none or (bytes, tenant.arrival) > largest_rank {
-      largest = Culprit { id, bytes, overload }
+      largest = Culprit { id, bytes, placed_with: tenant.placed_with, overload }
       largest_rank = (bytes, tenant.arrival)
     }
   }

@@ -7,6 +7,7 @@ pub data Reading { memory: ByteCount, until: Moment }
 
 pub data Tenant {
   memory: ByteCount,
+  placed_with: ByteCount,
   arrival: Int,  // How many containers came to the machine before this one.
   // The past readings that are lower than every later one, oldest first.
   lows: List<Reading> = [],
@@ -59,7 +60,7 @@ pub fn Machine.admit(edit self, id: ContainerId, memory: ByteCount, at: Moment) 
   used = @used.checked_add(memory) else fail TooMuchMemory {}
   @overload = @overload_after(used, @limit, at)
   @used = used
-  @tenants[id] = Tenant { memory, arrival: @arrivals }
+  @tenants[id] = Tenant { memory, placed_with: memory, arrival: @arrivals }
   @arrivals += 1
 }
 

@@ -14,7 +14,7 @@ pub const minute_length = 10  // Each of the model's minutes is this many in the
 // The choices for --window, in the model's minutes. The default of one hour is 6.
 const windows = [0, 1, 3, 6, 12, minutes]
 
-pub data Pod { name: Text, service: Int, machine: Int, memory: Int, born: Int }
+pub data Pod { name: Text, service: Int, machine: Int, placed_with: Int, memory: Int, born: Int }
 pub data Picture { minute: Int, limits: [Int; 3], wanted: [Int; services], pods: List<Pod> }
 
 // `overload` is the position of the first picture in which the machine was over its limit.
@@ -99,7 +99,9 @@ fn World.random_event(edit self, edit now: Picture, edit rng: random.Rng) {
 
     born = @pictures.size
     name = "s{service}-{born}"
-    pod = Pod { name, service, machine: rng.below(3), memory: rng.below(9), born }
+    machine = rng.below(3)
+    memory = rng.below(9)
+    pod = Pod { name, service, machine, placed_with: memory, memory, born }
     now.pods.push(pod)
     return @add(now, "place {pod.name} m{pod.machine} {pod.memory}")
   }
@@ -150,8 +152,10 @@ fn cause(pictures: [Picture], machine: Int, window: Int) -> Why {
     return :blamed(Blame { pod: top, bytes, is_arrival: false, overload })
   }
 
-  arrived = tenants.filter(pod => pod.born > last_fit).sum(pod => pod.memory)
-  grown = tenants.filter(pod => pod.born <= last_fit).sum(pod => growth(pictures, pod, start))
+  arrivals = tenants.filter(pod => pod.born > last_fit)
+  arrived = arrivals.sum(pod => min(pod.memory, pod.placed_with))
+  grown = arrivals.sum(pod => max(pod.memory - pod.placed_with, 0))
+    + tenants.filter(pod => pod.born <= last_fit).sum(pod => growth(pictures, pod, start))
   :shared(arrived, grown)
 }
 

@@ -89,9 +89,16 @@ fn summary(lives: [Life]) -> Text {
   "{lives.size} containers of {services} services on 3 machines: {deaths.join(", ")}\n"
 }
 
+fn arrival(pod: Pod) -> Text {
+  var text = "arrived with {pod.placed_with} B"
+  if pod.memory > pod.placed_with { text.add(" and grew to {pod.memory} B") }
+  if pod.memory < pod.placed_with { text.add(" and shrank to {pod.memory} B") }
+  text
+}
+
 fn blame_text(lives: [Life], blame: Blame, parent: Int?) -> Text {
-  act =
-    "{label(blame.pod)} {if blame.is_arrival { "arrived with" } else { "grew by" }} {blame.bytes} B"
+  deed = if blame.is_arrival { arrival(blame.pod) } else { "grew by {blame.bytes} B" }
+  act = "{label(blame.pod)} {deed}"
   if parent is some(step) { return "{act}, moved there by step {step + 1}" }
   if not blame.is_arrival { return act }
 

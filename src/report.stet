@@ -2,6 +2,7 @@
 import printf
 import time
 import unicode
+import ./blame { Culprit }
 import ./cascades { Group, Step }
 import ./cluster { Cluster, Eviction }
 import ./events { Reason }
@@ -86,14 +87,24 @@ fn add_step(edit out: Text, bullet: Str, cluster: Cluster, step: Step) {
 fn cause(cluster: Cluster, step: Step) -> Text {
   moved = step.parent.map(parent => ", moved there by step {parent + 1}")
   match step.eviction.cause {
-    :arrival(culprit) => "{label(cluster, culprit.id)} arrived with {size(culprit.bytes)}"
-      + (moved else origin(cluster, culprit.id))
+    :arrival(culprit) =>
+      "{label(cluster, culprit.id)} {arrival(culprit)}" + (moved else origin(cluster, culprit.id))
     :growth(culprit) => "{label(cluster, culprit.id)} grew by {size(culprit.bytes)}{moved else ""}"
     :limit_cut(from) => "the machine's limit was lowered from {size(from)}"
     :shared(arrived, grown) =>
       "no one container; arrivals added {size(arrived)} and growth added {size(grown)}"
     :within_limit => "unknown; the log doesn't show the machine over its limit"
   }
+}
+
+// Leaves out a change since the placement that's too small to show.
+fn arrival(culprit: Culprit) -> Text {
+  first = size(culprit.placed_with)
+  latest = size(culprit.bytes)
+  if latest == first { return "arrived with {first}" }
+
+  change = if culprit.bytes > culprit.placed_with { "grew" } else { "shrank" }
+  "arrived with {first} and {change} to {latest}"
 }
 
 // Says why a container was placed, where no step of the cascade explains it.

@@ -63,8 +63,10 @@ test "what a container arrived with is told apart from what it used later" {
     == "b-2 (b) arrived with 7 B and grew to 9 B, as an added copy"
   expect cause_after("1 place b-2 m 9\n2 sample b-2 7")
     == "b-2 (b) arrived with 9 B and shrank to 7 B, as an added copy"
-  expect cause_after("1 sample a-1 11\n2 place b-2 m 1\n3 sample b-2 6")
-    == "no one container; arrivals added 1 B and growth added 12 B"
+  expect cause_after("1 sample a-1 11\n2 place b-2 m 1\n3 sample b-2 8")
+    == "no one container; arrivals added 1 B and growth added 14 B"
+  expect cause_after("1 place b-2 m 4096Mi\n2 sample b-2 4097Mi")
+    == "b-2 (b) arrived with 4.0 GiB, as an added copy"
 }
 
 test "planned kills are counted apart from evictions" {
