@@ -69,6 +69,17 @@ test "what a container arrived with is told apart from what it used later" {
     == "b-2 (b) arrived with 4.0 GiB, as an added copy"
 }
 
+test "a lowered limit is named, even if it isn't enough by itself" {
+  expect cause_after("1 place b-2 m 7\n2 limit m 2")
+    == "no one container; arrivals added 7 B, growth added 0 B and the limit was lowered from 10 B"
+}
+
+test "a lowered limit is measured from its highest point in the overload" {
+  lowered = "1 sample a-1 20\n2 limit m 19\n3 limit m 5"
+  expect cause_after("{lowered}\n4 sample a-1 {each(8, 15)}")
+    == "the machine's limit was lowered from 19 B"
+}
+
 test "planned kills are counted apart from evictions" {
   expect overview_of(["1 kill a-1 upgrade", "1 kill b-1 scale_down"]).lines()[0]
     == "2 containers of 2 services on 2 machines: 0 evicted, 1 upgraded, 1 scaled down, 0 crashed"
