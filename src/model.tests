@@ -128,13 +128,18 @@ fn World.random_event(edit self, edit now: Picture, edit rng: random.Rng) {
   @add(now, "kill {pod.name} {reason}")
 }
 
+// Returns the position of the last picture in which the machine was within its limit.
+fn last_fit_of(pictures: [Picture], machine: Int) -> Int {
+  pictures.find_last_where(picture => picture.excess(machine) <= 0)
+    else panic("a machine starts empty")
+}
+
 fn cause(pictures: [Picture], machine: Int, window: Int) -> Why {
   now = pictures[pictures.size - 1]
   excess = now.excess(machine)
   if excess <= 0 { return :unknown }
 
-  last_fit = pictures.find_last_where(picture => picture.excess(machine) <= 0)
-    else panic("a machine starts empty")
+  last_fit = last_fit_of(pictures, machine)
   overload = last_fit + 1
   tenants = now.pods.filter(pod => pod.machine == machine)
   if tenants.first_where(pod => pod.born > last_fit and pod.memory >= excess) is some(pod) {
@@ -290,6 +295,29 @@ test "a container is only said to have arrived with the memory of its placement"
     placement = world.script.first_where(event => event.contains(" place {name} "))
       else panic("{name} was placed")
     expect placement.words().last() == bytes
+  }
+}
+
+// Returns the limits that a pod's machine had, from when it last fitted until the pod's eviction.
+fn World.limits_before_evicting(self, pod: Pod) -> List<Int> {
+  kill = @script.find_where(line => line.contains(" kill {pod.name} ")) else panic("it was killed")
+  last_fit = last_fit_of(@pictures[..kill], pod.machine)
+  @pictures[last_fit..kill].map(picture => picture.limits[pod.machine])
+}
+
+test "an eviction that's blamed on no container names any limit that was taken away" (seed: u64) {
+  world = random_world(seed)
+  lines = report.overview(world.replay()).lines()
+  for ouster in world.evictions {
+    if ouster.blame() is not none { continue }
+    heading = lines.find_where(line => line.contains("Z  {ouster.victim.name} ("))
+      else panic("every eviction is reported")
+    highest = world.limits_before_evicting(ouster.victim).max() else panic("a machine has a limit")
+    if highest > ouster.limit {
+      expect lines[heading + 1].ends_with("limit was lowered from {highest} B")
+    } else {
+      expect not lines[heading + 1].contains("lowered")
+    }
   }
 }
 
