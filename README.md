@@ -78,11 +78,11 @@ the service's next placement fills the oldest one. An upgrade may also start the
 within the limit, the cause is unknown. Otherwise it's the first of these that is enough by itself:
 
 1. A container that didn't fit when it arrived, if the machine would be within its limit without it.
-2. A lowered limit.
+2. A limit that was lowered as the machine went over it, or since. It counts from its highest point.
 3. The tenant that grew the most, measured from its lowest point since `--window` before the machine
    went over its limit.
 
-If none is enough, no one container is blamed.
+If none is enough, no one container is blamed, and the report says what each of the three did.
 
 **Cascades.** One eviction leads to another when the first victim's replacement is blamed for the
 second: for arriving, or for growth that overloaded the machine within `--window` of its move.

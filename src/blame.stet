@@ -13,13 +13,13 @@ pub type Cause =
   | arrival(Culprit)
   | growth(Culprit)
   | limit_cut(from: Int)
-  | shared(arrived: Int, grown: Int)  // Nothing was enough by itself.
-  | within_limit                      // The log doesn't show the machine running out.
+  | shared(arrived: Int, grown: Int, limit_cut_from: Int?)  // Nothing was enough by itself.
+  | within_limit  // The log doesn't show the machine running out.
 
 pub fn Cause.culprit(self) -> Culprit? {
   match self {
     :arrival(culprit) | :growth(culprit) => culprit
-    :limit_cut(_) | :shared(_, _) | :within_limit => none
+    :limit_cut(_) | :shared(_, _, _) | :within_limit => none
   }
 }
 
@@ -49,7 +49,7 @@ pub fn diagnose(machine: Machine, window: Duration) -> Cause {
 
   overload = machine.overload else return :within_limit
   if decisive_arrival(machine, overload) is some(culprit) { return :arrival(culprit) }
-  if machine.used <= overload.limit_before { return :limit_cut(overload.limit_before) }
+  if machine.used <= overload.highest_limit { return :limit_cut(overload.highest_limit) }
 
   start = overload.since - window
   if decisive_growth(machine, overload, start) is some(culprit) { return :growth(culprit) }
@@ -65,7 +65,8 @@ pub fn diagnose(machine: Machine, window: Duration) -> Cause {
     }
   }
 
-  :shared(arrived, grown)
+  was_cut = overload.highest_limit > machine.limit
+  :shared(arrived, grown, if was_cut { overload.highest_limit } else { none })
 }
 
 spec fn total(machine: Machine) -> Int { machine.tenants.values().sum(tenant => tenant.memory) }

@@ -13,11 +13,11 @@ pub data Tenant {
   lows: List<Reading> = [],
 }
 
-// An unbroken stretch of time over the limit, and how things stood just before it.
+// An unbroken stretch of time over the limit.
 pub data Overload {
   number: Int,  // Tells a machine's overloads apart, since two may begin in one instant.
   since: Moment,
-  limit_before: ByteCount,
+  highest_limit: ByteCount,  // Counting the one from just before it began.
   arrivals_before: Int,
 }
 
@@ -89,12 +89,14 @@ pub fn Machine.release(edit self, id: ContainerId, at: Moment) {
 }
 
 // Call this before a change is made, since an overload that begins records the state before it.
-fn Machine.overload_after(edit self, used: Int, limit: Int, at: Moment) -> Overload? {
+fn Machine.overload_after(edit self, used: Int, limit: ByteCount, at: Moment) -> Overload? {
   if used <= limit { return none }
-  if @overload is some(ongoing) { return ongoing }
+  if @overload is some(ongoing) {
+    return Overload { ..ongoing, highest_limit: max(ongoing.highest_limit, limit) }
+  }
 
   @overloads += 1
-  Overload { number: @overloads, since: at, limit_before: @limit, arrivals_before: @arrivals }
+  Overload { number: @overloads, since: at, highest_limit: @limit, arrivals_before: @arrivals }
 }
 
 fn Tenant.measure(edit self, memory: ByteCount, at: Moment) {

@@ -19,7 +19,13 @@ pub data Picture { minute: Int, limits: [Int; 3], wanted: [Int; services], pods:
 
 // `overload` is the position of the first picture in which the machine was over its limit.
 pub data Blame { pod: Pod, bytes: Int, is_arrival: Bool, overload: Int }
-pub type Why = blamed(Blame) | limit(from: Int) | shared(arrived: Int, grown: Int) | unknown
+
+pub type Why =
+  | blamed(Blame)
+  | limit(from: Int)
+  | shared(arrived: Int, grown: Int, cut_from: Int?)
+  | unknown
+
 pub data Ouster { victim: Pod, minute: Int, used: Int, limit: Int, why: Why }
 
 pub data World { window: Int, pictures: List<Picture>, script: List<Text>, evictions: List<Ouster> }
@@ -33,7 +39,7 @@ fn Ouster.text(self) -> Text {
     :blamed(blame) =>
       "{if blame.is_arrival { "arrival" } else { "growth" }} {blame.pod.name} {blame.bytes}"
     :limit(from) => "limit {from}"
-    :shared(arrived, grown) => "shared {arrived} {grown}"
+    :shared(arrived, grown, cut_from) => "shared {arrived} {grown} {cut_from else -1}"
     :unknown => "unknown"
   }
 
@@ -146,7 +152,8 @@ fn cause(pictures: [Picture], machine: Int, window: Int) -> Why {
     return :blamed(Blame { pod, bytes: pod.memory, is_arrival: true, overload })
   }
 
-  old_limit = pictures[last_fit].limits[machine]
+  old_limit = pictures[last_fit..].map(picture => picture.limits[machine]).max()
+    else panic("there's a last picture")
   if now.used(machine) <= old_limit { return :limit(old_limit) }
 
   start = pictures[overload].minute - window
@@ -161,7 +168,7 @@ fn cause(pictures: [Picture], machine: Int, window: Int) -> Why {
   arrived = arrivals.sum(pod => min(pod.memory, pod.placed_with))
   grown = arrivals.sum(pod => max(pod.memory - pod.placed_with, 0))
     + tenants.filter(pod => pod.born <= last_fit).sum(pod => growth(pictures, pod, start))
-  :shared(arrived, grown)
+  :shared(arrived, grown, if old_limit == now.limits[machine] { none } else { old_limit })
 }
 
 fn growth(pictures: [Picture], pod: Pod, start: Int) -> Int {
@@ -188,7 +195,7 @@ test "the evictions and their causes match the model's" (seed: u64) {
       :arrival(culprit) => "arrival {found.container(culprit.id).name} {culprit.bytes}"
       :growth(culprit) => "growth {found.container(culprit.id).name} {culprit.bytes}"
       :limit_cut(from) => "limit {from}"
-      :shared(arrived, grown) => "shared {arrived} {grown}"
+      :shared(arrived, grown, cut_from) => "shared {arrived} {grown} {cut_from else -1}"
       :within_limit => "unknown"
     }
 

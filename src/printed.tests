@@ -112,8 +112,11 @@ fn step_text(lives: [Life], bullet: Str, link: Link) -> Text {
   cause: Text = match ouster.why {
     :blamed(blame) => blame_text(lives, blame, link.parent)
     :limit(from) => "the machine's limit was lowered from {from} B"
-    :shared(arrived, grown) =>
+    :shared(arrived, grown, none) =>
       "no one container; arrivals added {arrived} B and growth added {grown} B"
+    :shared(arrived, grown, some(from)) =>
+      "no one container; arrivals added {arrived} B, growth added {grown} B"
+        + " and the limit was lowered from {from} B"
     :unknown => "unknown; the log doesn't show the machine over its limit"
   }
 

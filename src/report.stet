@@ -91,8 +91,11 @@ fn cause(cluster: Cluster, step: Step) -> Text {
       "{label(cluster, culprit.id)} {arrival(culprit)}" + (moved else origin(cluster, culprit.id))
     :growth(culprit) => "{label(cluster, culprit.id)} grew by {size(culprit.bytes)}{moved else ""}"
     :limit_cut(from) => "the machine's limit was lowered from {size(from)}"
-    :shared(arrived, grown) =>
+    :shared(arrived, grown, none) =>
       "no one container; arrivals added {size(arrived)} and growth added {size(grown)}"
+    :shared(arrived, grown, some(from)) =>
+      "no one container; arrivals added {size(arrived)}, growth added {size(grown)}"
+        + " and the limit was lowered from {size(from)}"
     :within_limit => "unknown; the log doesn't show the machine over its limit"
   }
 }
