@@ -78,3 +78,9 @@ test "the window may be shorter or longer than an hour" {
 test "a lowered limit is blamed, and not what had fitted before it" {
   expect causes(["1 sample old-1 8", "2 limit m 9", evict]) == "cut from 10"
 }
+
+test "the order of one instant's samples doesn't decide who is blamed" {
+  (first, second) = each(("old-1 1", "old-2 6"), ("old-2 6", "old-1 1"))
+  expect causes(["1 place new-1 m 4", "2 sample {first}", "2 sample {second}", evict])
+    == "arrival of new-1 with 4"
+}

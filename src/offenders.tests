@@ -42,6 +42,18 @@ test "two overloads of one machine are a repeat, even within one instant" {
   expect repeat_offenders(logs.replay(start + twice)).map(hog => hog.overloads.size) == [2]
 }
 
+test "one instant's samples don't split an overload in two" {
+  start = "0 limit m 10\n0 scale a 2\n0 scale hog 1\n0 place a-1 m 1\n0 place a-2 m 3\n"
+  once = """
+    1 place hog-1 m 8
+    2 kill a-1 evicted
+    3 sample a-2 2
+    3 sample hog-1 9
+    4 kill a-2 evicted
+    """
+  expect repeat_offenders(logs.replay(start + once)).is_empty()
+}
+
 test "offenders are listed by their overloads, then their evictions, and then their names" {
   var lines: List<Text> = ["0 limit m 10", "0 scale victim 0"]
   for (name, overloads, victims_each) in [("d", 2, 1), ("c", 2, 2), ("a", 2, 1), ("b", 3, 1)] {
