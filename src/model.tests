@@ -94,7 +94,8 @@ pub fn random_world(seed: u64) -> World {
 }
 
 // Any event may happen at any time. But half of the time, a placement is of a service that's short,
-// and a kill is on a machine that's over its limit, since that's how cascades come about.
+// and a kill is on a machine that's over its limit, since that's how cascades come about. Half of
+// the samples cover a whole machine at once.
 fn World.random_event(edit self, edit now: Picture, edit rng: random.Rng) {
   is_pointed = rng.below(2) == 0
   if rng.below(11) >= now.pods.size {
@@ -114,8 +115,14 @@ fn World.random_event(edit self, edit now: Picture, edit rng: random.Rng) {
 
   var index = rng.below(now.pods.size)
   if rng.below(2) == 0 {
-    now.pods[index].memory = rng.below(9)
-    return @add(now, "sample {now.pods[index].name} {now.pods[index].memory}")
+    for other in 0..now.pods.size {
+      is_neighbor = now.pods[other].machine == now.pods[index].machine
+      if other != index and not (is_pointed and is_neighbor) { continue }
+      now.pods[other].memory = rng.below(9)
+      @add(now, "sample {now.pods[other].name} {now.pods[other].memory}")
+    }
+
+    return
   }
 
   if is_pointed {
@@ -326,6 +333,20 @@ test "an eviction that's blamed on no container names any limit that was taken a
       expect not lines[heading + 1].contains("lowered")
     }
   }
+}
+
+test "samples that were taken together give one report, in any order" (seed: u64) {
+  world = random_world(seed)
+  var reordered = World { ..world, script: [] }
+  for run in world.script.chunks_by(line => (line.cut(' ').0, line.contains(" sample "))) {
+    // This sorts them by container, and two samples of one container keep their order.
+    is_samples = run[0].contains(" sample ")
+    reordered.script.extend(
+      if is_samples { run.sorted_by(line => line.cut_last(' ').0) } else { run }
+    )
+  }
+
+  expect report.overview(reordered.replay()) == report.overview(world.replay())
 }
 
 // Returns, for each eviction, the position of the earlier one that led to it.
