@@ -36,6 +36,8 @@
   placement counts as growth.
 - A container can be blamed for its own eviction, which counts against its service as an offender.
 - An overload ends as soon as the machine is within its limit, even if another begins in that instant.
+  But a machine's samples of one instant count as one change, unless a placement or a kill on it comes
+  between them, so their order doesn't matter.
 - Evictions that are blamed on one container in one overload share a cascade. They're a cascade only
   if one led to a further eviction, and are otherwise under "other evictions".
 - An eviction leads only to ones that come after it in the log, even within one instant.

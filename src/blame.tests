@@ -84,3 +84,8 @@ test "the order of one instant's samples doesn't decide who is blamed" {
   expect causes(["1 place new-1 m 4", "2 sample {first}", "2 sample {second}", evict])
     == "arrival of new-1 with 4"
 }
+
+test "samples do end an overload if they're apart in time, or another change comes between" {
+  later = each("3 sample old-2 6", "2 place new-2 m 0\n2 sample old-2 6")
+  expect causes(["1 place new-1 m 4", "2 sample old-1 1", later, evict]) == "growth of old-2 by 4"
+}

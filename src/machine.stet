@@ -21,6 +21,9 @@ pub data Overload {
   arrivals_before: Int,
 }
 
+// Samples that were taken in one instant, with no other change to the machine between them.
+data Scrape { at: Moment, overload_before: Overload? }
+
 pub data TooMuchMemory {}
 
 pub type Machine {
@@ -31,6 +34,7 @@ pub type Machine {
   pub readonly overload: Overload? = none,
   arrivals: Int = 0,
   overloads: Int = 0,
+  scrape: Scrape? = none,  // Set only while the latest change is a sample.
 }
   claim @used == @tenants.values().sum(tenant => tenant.memory)
   claim (@overload is not none) == (@used > @limit)
@@ -45,7 +49,8 @@ pub spec fn Machine.has_changed(self, before: Machine, id: ContainerId, memory: 
 pub fn Machine.new(name: Str, limit: ByteCount) -> Machine { Machine { name, limit } }
 
 pub fn Machine.set_limit(edit self, limit: ByteCount, at: Moment) {
-  @overload = @overload_after(@used, limit, at)
+  @overload = @overload_after(@overload, @used, limit, at)
+  @scrape = none
   @limit = limit
 }
 
@@ -58,7 +63,8 @@ pub fn Machine.admit(edit self, id: ContainerId, memory: ByteCount, at: Moment) 
   }
 
   used = @used.checked_add(memory) else fail TooMuchMemory {}
-  @overload = @overload_after(used, @limit, at)
+  @overload = @overload_after(@overload, used, @limit, at)
+  @scrape = none
   @used = used
   @tenants[id] = Tenant { memory, placed_with: memory, arrival: @arrivals }
   @arrivals += 1
@@ -73,7 +79,16 @@ pub fn Machine.measure(edit self, id: ContainerId, memory: ByteCount, at: Moment
   }
 
   used = (@used - @tenants[id].memory).checked_add(memory) else fail TooMuchMemory {}
-  @overload = @overload_after(used, @limit, at)
+
+  // Only the whole scrape can end an overload, or the order of its samples would matter.
+  scrape = if @scrape is some(ongoing) and ongoing.at == at {
+    ongoing
+  } else {
+    Scrape { at, overload_before: @overload }
+  }
+
+  @overload = @overload_after(scrape.overload_before, used, @limit, at)
+  @scrape = scrape
   @used = used
   @tenants[id].measure(memory, at)
 }
@@ -83,15 +98,22 @@ pub fn Machine.release(edit self, id: ContainerId, at: Moment) {
   claim @used == old @used - (old @tenants)[id].memory and @has_changed(old self, id, none)
 
   used = @used - @tenants[id].memory
-  @overload = @overload_after(used, @limit, at)
+  @overload = @overload_after(@overload, used, @limit, at)
+  @scrape = none
   @used = used
   _ = @tenants.swap_remove(id)
 }
 
 // Call this before a change is made, since an overload that begins records the state before it.
-fn Machine.overload_after(edit self, used: Int, limit: ByteCount, at: Moment) -> Overload? {
+fn Machine.overload_after(
+  edit self,
+  before: Overload?,
+  used: Int,
+  limit: ByteCount,
+  at: Moment,
+) -> Overload? {
   if used <= limit { return none }
-  if @overload is some(ongoing) {
+  if before is some(ongoing) {
     return Overload { ..ongoing, highest_limit: max(ongoing.highest_limit, limit) }
   }
 

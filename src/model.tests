@@ -15,7 +15,15 @@ pub const minute_length = 10  // Each of the model's minutes is this many in the
 const windows = [0, 1, 3, 6, 12, minutes]
 
 pub data Pod { name: Text, service: Int, machine: Int, placed_with: Int, memory: Int, born: Int }
-pub data Picture { minute: Int, limits: [Int; 3], wanted: [Int; services], pods: List<Pod> }
+
+pub data Picture {
+  minute: Int,
+  limits: [Int; 3],
+  wanted: [Int; services],
+  pods: List<Pod>,
+  changed_machine: Int? = none,  // The one that the latest event was on.
+  is_after_sample: Bool = false,
+}
 
 // `overload` is the position of the first picture in which the machine was over its limit.
 pub data Blame { pod: Pod, bytes: Int, is_arrival: Bool, overload: Int }
@@ -61,8 +69,9 @@ pub fn World.after(self, minute: Int) -> read Picture {
   @pictures.last_where(picture => picture.minute == minute) else panic("every minute has an event")
 }
 
-fn World.add(edit self, picture: Picture, line: Str) {
-  @pictures.push(picture)
+fn World.add(edit self, picture: Picture, line: Str, machine: Int? = none) {
+  is_after_sample = line.starts_with("sample ")
+  @pictures.push(Picture { ..picture, changed_machine: machine, is_after_sample })
   @script.push("{picture.minute * minute_length} {line}")
 }
 
@@ -71,7 +80,7 @@ pub fn random_world(seed: u64) -> World {
   var now = Picture { minute: 0, limits: [12; 3], wanted: [2; services], pods: [] }
   window = windows[rng.below(windows.size)]
   var world = World { window, pictures: [], script: [], evictions: [] }
-  for machine in 0..3 { world.add(now, "limit m{machine} 12") }
+  for machine in 0..3 { world.add(now, "limit m{machine} 12", machine) }
   for service in 0..services { world.add(now, "scale s{service} 2") }
 
   // Some logs are spread out, and in others a great deal happens within one instant.
@@ -81,7 +90,7 @@ pub fn random_world(seed: u64) -> World {
     if rng.below(4) == 0 {
       machine = rng.below(3)
       now.limits[machine] = 6 + rng.below(10)
-      world.add(now, "limit m{machine} {now.limits[machine]}")
+      world.add(now, "limit m{machine} {now.limits[machine]}", machine)
     }
 
     service = rng.below(services)
@@ -110,16 +119,16 @@ fn World.random_event(edit self, edit now: Picture, edit rng: random.Rng) {
     memory = rng.below(9)
     pod = Pod { name, service, machine, placed_with: memory, memory, born }
     now.pods.push(pod)
-    return @add(now, "place {pod.name} m{pod.machine} {pod.memory}")
+    return @add(now, "place {pod.name} m{pod.machine} {pod.memory}", machine)
   }
 
   var index = rng.below(now.pods.size)
   if rng.below(2) == 0 {
+    machine = now.pods[index].machine
     for other in 0..now.pods.size {
-      is_neighbor = now.pods[other].machine == now.pods[index].machine
-      if other != index and not (is_pointed and is_neighbor) { continue }
+      if other != index and not (is_pointed and now.pods[other].machine == machine) { continue }
       now.pods[other].memory = rng.below(9)
-      @add(now, "sample {now.pods[other].name} {now.pods[other].memory}")
+      @add(now, "sample {now.pods[other].name} {now.pods[other].memory}", machine)
     }
 
     return
@@ -138,13 +147,26 @@ fn World.random_event(edit self, edit now: Picture, edit rng: random.Rng) {
     @evictions.push(Ouster { victim: pod, minute: now.minute, used, limit, why })
   }
 
-  @add(now, "kill {pod.name} {reason}")
+  @add(now, "kill {pod.name} {reason}", pod.machine)
 }
 
 // Returns the position of the last picture in which the machine was within its limit.
 fn last_fit_of(pictures: [Picture], machine: Int) -> Int {
-  pictures.find_last_where(picture => picture.excess(machine) <= 0)
-    else panic("a machine starts empty")
+  for index, picture in reverse pictures {
+    if picture.excess(machine) <= 0 and not is_mid_scrape(pictures, index, machine) { return index }
+  }
+
+  panic("a machine starts empty")
+}
+
+// Whether a picture falls between two samples of one minute, so that the machine never was like it.
+fn is_mid_scrape(pictures: [Picture], index: Int, machine: Int) -> Bool {
+  pictures[..index + 1].last_where(picture => picture.changed_machine == machine) is some(before)
+    and pictures[index + 1..].first_where(picture => picture.changed_machine == machine)
+      is some(after)
+    and before.is_after_sample
+    and after.is_after_sample
+    and before.minute == after.minute
 }
 
 fn cause(pictures: [Picture], machine: Int, window: Int) -> Why {
