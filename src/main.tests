@@ -145,3 +145,15 @@ test "--follow lists each chain that has the name once, though a name can be use
       == CommandResult { stdout: expected }
   })
 }
+
+test "a time whose offset takes it out of the years 0 to 9999 is printed as it is" with scenarios {
+  (written, printed) = each(
+    ("0000-01-01T00:00:00+01:00", "-000001-12-31T23:00:00.000Z"),
+    ("9999-12-31T23:59:59-01:00", "+010000-01-01T00:59:59.000Z"),
+  )
+  log = logs.json_lines("0 limit m 1\n0 scale a 1\n0 place a-1 m 1")
+    .replace("{logs.minute(0)}", written)
+  with_tool(() => {
+    expect run_command("--follow a-1", input: log).stdout.contains("  {printed}  ")
+  })
+}
