@@ -263,6 +263,10 @@ fn usage(used: Int, limit: Int) -> Text {
 
 fn size(bytes: Int) -> Text { printf.format_size(bytes, :binary) }
 
-fn instant(at: Moment) -> Text { time.Timestamp.of(at).text() }
+// An offset can take a time out of the years 0 to 9999, to which a Timestamp would clamp it.
+fn instant(at: Moment) -> Text {
+  timestamp = time.Timestamp.of(at)
+  if timestamp.moment() == at { timestamp.text() } else { "{at}" }
+}
 
 fn span(duration: Duration) -> Text { time.format_duration(duration) }
