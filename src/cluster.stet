@@ -89,7 +89,9 @@ pub fn replay(entries: [Entry], window: Duration) -> Cluster {
   }
 
   // With the claims on Cluster, this ties the result to the log.
-  claim if succeeds { identical(result.facts, facts_of(entries)) }
+  claim if succeeds {
+    identical(result.facts, facts_of(entries)) and result.window == window
+  }
 
   // A log is refused only if it contradicts itself, and then at the first event that does.
   claim succeeds == is_consistent(entries)
@@ -166,6 +168,7 @@ fn Cluster.place(edit self, place: Place) {
     @running_by_name.get(place.container) is some(running)
       and @services[running.id.service].name == place.service
       and @container(running.id).name == place.container
+      and @container(running.id).placed_at == place.at
   }
 
   if @running_by_name.has(place.container) {
@@ -196,6 +199,12 @@ fn Cluster.sample(edit self, sample: Sample, source: Source) {
 }
 
 fn Cluster.kill(edit self, kill: Kill) {
+  // A death keeps the kill's reason, which decides how it's counted and whether it can be replaced.
+  claim if succeeds {
+    (old @running_by_name).get(kill.container) is some(running)
+      and @container(running.id).death == Death { at: kill.at, reason: kill.reason }
+  }
+
   Running { id, machine } = @running_by_name.swap_remove(kill.container)
     else fail Contradiction { problem: "container {kill.container} isn't running" }
 
