@@ -6,9 +6,23 @@
 - **How is a planned kill told from an eviction?** Every kill has to give its reason, and the reason
   is believed. Guessing it from memory use could count an upgrade on a full machine as an eviction.
 - **Is an arrival that fitted to blame when a neighbor then grows a little?** The spec allows either
-  answer. Today the growth is blamed, however small, and an arrival only if it didn't fit.
+  answer. Today the growth is blamed, however small, and an arrival only if it didn't fit. Likewise,
+  a lowered limit isn't blamed if the machine still fitted under it.
 - **How long after a move does a container's growth still belong to the cascade that moved it?**
   Today one hour, which is also how far back growth is measured.
+- **Is an eviction replaced if it leaves its service at strength?** Today it isn't, unless the new copy
+  was the oldest spare and was placed in that very instant. So the report says "not replaced", and the
+  cascade stops, if the scheduler starts the new copy seconds before it logs the kill, or if the
+  eviction comes while an upgrade has an extra copy running. The alternative is to join them within
+  some grace period, which could mistake an upgrade's copy for a replacement.
+- **Should the command work out the order of one instant's placements and kills?** Today it believes
+  the order that they're read in, which matters if the log's clock is coarse. A placement that's read
+  before the kill that made room for it counts as not fitting, and can be blamed for that eviction. If
+  it reuses the victim's name, the log is refused. And of two evictions in one instant, the first can't
+  follow from the second. The alternative is to guess, or to add a sequence number to the format.
+- **Can a log's opening placements be blamed?** They stand for containers that were already running,
+  but today they count as arrivals. So if a machine is over its limit from the start, the container
+  whose line took it over can be blamed. The alternative is a field that marks them as already there.
 
 ## Rules that must always hold
 1. A container replaces at most one predecessor, from the same service, and nobody is replaced twice.

@@ -65,7 +65,8 @@ Name any number of files, or use standard input. Each line is one JSON object:
   change later. Begin a log with a `place` for each container that's already running.
 - Lines may be in any order. Within one instant, `limit` and `scale` come first, and the rest count
   in the order that they were read. So with a file for each kind, name placements, samples and then
-  kills.
+  kills. If a placement can follow a kill within one instant, keep both in one file, in their true
+  order. Otherwise the newcomer may be blamed for that kill, or refused for reusing its name.
 
 The whole log is held in memory. Ten million events took 6 seconds and 1.4 GB.
 
@@ -96,7 +97,8 @@ for, up to the log's last event.
 
 The proofs begin once the lines have been read as events, and end before the findings are put into
 words. They compare a replay with src/facts.stet, which says in the plainest way what a log means.
-They cover the runs that finish, and don't rule out a crash.
+They cover the runs that finish, and don't rule out a crash. They're about the findings, so it's only
+tested that the right ones are picked for printing.
 
 **Proved, for every log:**
 
@@ -118,12 +120,13 @@ They cover the runs that finish, and don't rule out a crash.
   containers than it wanted. Its number of spells, and the longest, are only tested.
 - The events are replayed in order of time. They're refused exactly when one contradicts those before
   it, or gives a machine more memory than can be counted, and the error is about the first that does.
-  The report, `--follow` and `--tenants-at` print only if no line failed to parse, and all the events
-  that were read have been replayed.
+  The report, `--follow` and `--tenants-at` print only if no line failed to parse and the replay
+  succeeded. That every line's event reaches the replay is only tested.
 
 **Only tested:** reading the lines and their numbers, the order within one instant, when an overload
-begins and ends, the causes other than an arrival, repeat offenders, where `--tenants-at` cuts the
-log, the chains of `--follow`, the wording and order of all that's printed, and the exit codes.
+begins and ends, the memory that a container arrived with, the causes other than an arrival, repeat
+offenders, where `--tenants-at` cuts the log, the chains of `--follow`, the wording and order of all
+that's printed, and the exit codes.
 
 Besides examples, the tests give the command shuffled random logs, under several windows, and compare
 its whole output with a slow model's (src/model.tests, src/printed.tests). That covers the report,
