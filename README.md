@@ -97,8 +97,8 @@ for, up to the log's last event.
 
 The proofs begin once the lines have been read as events, and end before the findings are put into
 words. They compare a replay with src/facts.stet, which says in the plainest way what a log means.
-They cover the runs that finish, and don't rule out a crash. They're about the findings, so it's only
-tested that the right ones are picked for printing.
+They cover the runs that finish, and don't rule out a crash. That the report prints what the replay
+found is only tested.
 
 **Proved, for every log:**
 
