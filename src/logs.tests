@@ -1,9 +1,10 @@
 // A short way for tests to write logs.
+import time
 import ./cluster { Cluster }
 import ./events { Entry, Source }
 
-// Turns lines such as "5 place api-1 m 2Gi" into JSON Lines. The number is minutes after 10:00, and
-// a container's service is its name up to the dash.
+// Turns lines such as "5 place api-1 m 2Gi" into JSON Lines. The number is minutes after 10:00,
+// unless it has a unit, as in "90s". A container's service is its name up to the dash.
 pub fn json_lines(script: Str) -> Text {
   script.lines().map(line => json_line(line) + "\n").join("")
 }
@@ -24,13 +25,18 @@ fn json_line(line: Str) -> Text {
     else => panic("a script's line is an event")
   }
 
-  minutes = words[0].to_int() else panic("a script's line begins with a number")
-  var out = "\{\"event\":\"{words[1]}\",\"at\":\"{minute(minutes)}\""
+  var out = "\{\"event\":\"{words[1]}\",\"at\":\"{time_of(line)}\""
   for (name, value) in fields {
     out.add(if name == "replicas" { ",\"{name}\":{value}" } else { ",\"{name}\":\"{value}\"" })
   }
 
   out + "}"
+}
+
+pub fn time_of(line: Str) -> Moment {
+  word = line.cut(' ').0
+  if word.to_int() is some(minutes) { return minute(minutes) }
+  minute(0) + (time.parse_duration(word) else panic("a script's line begins with its time"))
 }
 
 // Returns the time that many minutes after 2027-01-08T10:00:00Z.
