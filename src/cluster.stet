@@ -78,6 +78,12 @@ pub type Cluster {
       would_fit_without(@services, culprit, @facts.evicted[index])
     }
   }
+  // A container from the log's opening placements is never blamed for arriving.
+  claim every index, eviction in @evictions {
+    if eviction.cause is :arrival(culprit) {
+      came_after_opening(@services, culprit.id, @facts.evicted[index])
+    }
+  }
 
 data Contradiction { problem: Text }
 
@@ -273,6 +279,14 @@ spec fn would_fit_without(services: [Service], culprit: Culprit, evicted: Evicte
     and live.memory == culprit.bytes
     and memory_on(evicted.running.without(name), victim.machine) <= limit
     and memory_on(evicted.running, victim.machine) > limit
+}
+
+// Whether the log has the container placed in another instant than its first placement's.
+spec fn came_after_opening(services: [Service], id: ContainerId, evicted: Evicted) -> Bool {
+  is_known(services, id)
+    and evicted.running.get(container_in(services, id).name) is some(live)
+    and evicted.opened_at is some(opened_at)
+    and live.placed_at != opened_at
 }
 
 spec fn Cluster.has_shortages_of(self, log: [Entry]) -> Bool {

@@ -5,16 +5,22 @@ part proofs/facts
 import ./events { Entry, Event, Kill }
 
 // A container that has been placed and not yet killed, with its latest memory.
-pub data Live { service: Text, machine: Text, memory: Int }
+pub data Live { service: Text, machine: Text, placed_at: Moment, memory: Int }
 
 // A kill whose reason is `evicted`, and how things stood just before it.
-pub spec data Evicted { kill: Kill, running: SpecMap<Text, Live>, limits: SpecMap<Text, Int> }
+pub spec data Evicted {
+  kill: Kill,
+  running: SpecMap<Text, Live>,
+  limits: SpecMap<Text, Int>,
+  opened_at: Moment?,
+}
 
 pub spec data Facts {
   running: SpecMap<Text, Live>,
   limits: SpecMap<Text, Int>,
   wanted: SpecMap<Text, Int>,
   evicted: List<Evicted>,
+  opened_at: Moment?,  // The time of the first placement.
 }
 
 pub spec fn no_facts() -> Facts {
@@ -23,6 +29,7 @@ pub spec fn no_facts() -> Facts {
     limits: SpecMap<Text, Int>(),
     wanted: SpecMap<Text, Int>(),
     evicted: [],
+    opened_at: none,
   }
 }
 
@@ -36,8 +43,15 @@ pub spec fn Facts.after(self, event: Event) -> Facts {
     :limit(limit) => Facts { ..self, limits: @limits.with_entry(limit.machine, limit.memory.bytes) }
     :scale(scale) => Facts { ..self, wanted: @wanted.with_entry(scale.service, scale.replicas) }
     :place(place) => {
-      live = Live { service: place.service, machine: place.machine, memory: place.memory.bytes }
-      Facts { ..self, running: @running.with_entry(place.container, live) }
+      live = Live {
+        service: place.service,
+        machine: place.machine,
+        placed_at: place.at,
+        memory: place.memory.bytes,
+      }
+
+      opened_at = @opened_at else place.at
+      Facts { ..self, running: @running.with_entry(place.container, live), opened_at }
     }
     :sample(sample) => {
       before = @running.get(sample.container) else return self
@@ -46,7 +60,7 @@ pub spec fn Facts.after(self, event: Event) -> Facts {
     }
     :kill(kill) => {
       evicted = if kill.reason is :evicted {
-        @evicted + [Evicted { kill, running: @running, limits: @limits }]
+        @evicted + [Evicted { kill, running: @running, limits: @limits, opened_at: @opened_at }]
       } else {
         @evicted
       }

@@ -31,7 +31,7 @@ pub data Blame { pod: Pod, bytes: Int, is_arrival: Bool, overload: Int }
 pub type Why =
   | blamed(Blame)
   | limit(from: Int)
-  | shared(arrived: Int, grown: Int, cut_from: Int?)
+  | shared(arrived: Int, grown: Int, cut_from: Int?, is_from_start: Bool)
   | unknown
 
 pub data Ouster { victim: Pod, minute: Int, used: Int, limit: Int, why: Why }
@@ -47,7 +47,7 @@ fn Ouster.text(self) -> Text {
     :blamed(blame) =>
       "{if blame.is_arrival { "arrival" } else { "growth" }} {blame.pod.name} {blame.bytes}"
     :limit(from) => "limit {from}"
-    :shared(arrived, grown, cut_from) => "shared {arrived} {grown} {cut_from else -1}"
+    :shared(arrived, grown, cut_from, _) => "shared {arrived} {grown} {cut_from else -1}"
     :unknown => "unknown"
   }
 
@@ -85,6 +85,10 @@ pub fn random_world(seed: u64) -> World {
 
   // Some logs are spread out, and in others a great deal happens within one instant.
   most_at_once = [4, 4, 12][rng.below(3)]
+
+  // The first placement may come after the first line, and some logs begin in mid-incident.
+  first_busy_minute = rng.below(2)
+  extra_at_first = [0, 12][rng.below(2)]
   for minute in 0..=minutes {
     now.minute = minute
     if rng.below(4) == 0 {
@@ -96,7 +100,11 @@ pub fn random_world(seed: u64) -> World {
     service = rng.below(services)
     if rng.below(6) == 0 { now.wanted[service] = rng.below(6) }
     world.add(now, "scale s{service} {now.wanted[service]}")
-    for _ in 0..rng.below(most_at_once + 1) { world.random_event(edit now, edit rng) }
+    if minute < first_busy_minute { continue }
+
+    count = rng.below(most_at_once + 1)
+      + if minute == first_busy_minute { extra_at_first } else { 0 }
+    for _ in 0..count { world.random_event(edit now, edit rng) }
   }
 
   world
@@ -169,6 +177,11 @@ fn is_mid_scrape(pictures: [Picture], index: Int, machine: Int) -> Bool {
     and before.minute == after.minute
 }
 
+// Whether the picture is from the minute of the log's earliest placement.
+fn is_opening(pictures: [Picture], index: Int) -> Bool {
+  pictures.first_where(picture => not picture.pods.is_empty())?.minute == pictures[index].minute
+}
+
 fn cause(pictures: [Picture], machine: Int, window: Int) -> Why {
   now = pictures[pictures.size - 1]
   excess = now.excess(machine)
@@ -177,7 +190,8 @@ fn cause(pictures: [Picture], machine: Int, window: Int) -> Why {
   last_fit = last_fit_of(pictures, machine)
   overload = last_fit + 1
   tenants = now.pods.filter(pod => pod.machine == machine)
-  if tenants.first_where(pod => pod.born > last_fit and pod.memory >= excess) is some(pod) {
+  arrivals = tenants.filter(pod => pod.born > last_fit and not is_opening(pictures, pod.born))
+  if arrivals.first_where(pod => pod.memory >= excess) is some(pod) {
     return :blamed(Blame { pod, bytes: pod.memory, is_arrival: true, overload })
   }
 
@@ -193,11 +207,11 @@ fn cause(pictures: [Picture], machine: Int, window: Int) -> Why {
     return :blamed(Blame { pod: top, bytes, is_arrival: false, overload })
   }
 
-  arrivals = tenants.filter(pod => pod.born > last_fit)
   arrived = arrivals.sum(pod => min(pod.memory, pod.placed_with))
   grown = arrivals.sum(pod => max(pod.memory - pod.placed_with, 0))
-    + tenants.filter(pod => pod.born <= last_fit).sum(pod => growth(pictures, pod, start))
-  :shared(arrived, grown, if old_limit == now.limits[machine] { none } else { old_limit })
+    + tenants.filter(pod => not arrivals.has(pod)).sum(pod => growth(pictures, pod, start))
+  cut_from = if old_limit == now.limits[machine] { none } else { old_limit }
+  :shared(arrived, grown, cut_from, is_opening(pictures, overload))
 }
 
 fn growth(pictures: [Picture], pod: Pod, start: Int) -> Int {
@@ -331,6 +345,17 @@ test "a container is only said to have arrived with the memory of its placement"
     placement = world.script.first_where(event => event.contains(" place {name} "))
       else panic("{name} was placed")
     expect placement.words().last() == bytes
+  }
+}
+
+// This too reads only the log's own lines.
+test "a container that was running when the log began is never said to have arrived" (seed: u64) {
+  world = random_world(seed)
+  text = report.overview(world.replay())
+  placements = world.script.filter(line => line.contains(" place "))
+  for line in placements.filter(line => logs.time_of(line) == logs.time_of(placements[0])) {
+    name = line.words().list()[2]
+    expect not text.contains("cause: {name} ({name.cut('-').0}) arrived")
   }
 }
 

@@ -107,15 +107,19 @@ fn blame_text(lives: [Life], blame: Blame, parent: Int?) -> Text {
   "{act}, replacing {lives[before].pod.name} ({lives[before].fate})"
 }
 
+fn nobody(is_from_start: Bool) -> Text {
+  "no one container{if is_from_start { "; already over its limit when the log began" } else { "" }}"
+}
+
 fn step_text(lives: [Life], bullet: Str, link: Link) -> Text {
   ouster = link.ouster
   cause: Text = match ouster.why {
     :blamed(blame) => blame_text(lives, blame, link.parent)
     :limit(from) => "the machine's limit was lowered from {from} B"
-    :shared(arrived, grown, none) =>
-      "no one container; arrivals added {arrived} B and growth added {grown} B"
-    :shared(arrived, grown, some(from)) =>
-      "no one container; arrivals added {arrived} B, growth added {grown} B"
+    :shared(arrived, grown, none, is_from_start) =>
+      "{nobody(is_from_start)}; arrivals added {arrived} B and growth added {grown} B"
+    :shared(arrived, grown, some(from), is_from_start) =>
+      "{nobody(is_from_start)}; arrivals added {arrived} B, growth added {grown} B"
         + " and the limit was lowered from {from} B"
     :unknown => "unknown; the log doesn't show the machine over its limit"
   }
