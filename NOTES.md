@@ -20,9 +20,6 @@
   before the kill that made room for it counts as not fitting, and can be blamed for that eviction. If
   it reuses the victim's name, the log is refused. And of two evictions in one instant, the first can't
   follow from the second. The alternative is to guess, or to add a sequence number to the format.
-- **Can a log's opening placements be blamed?** They stand for containers that were already running,
-  but today they count as arrivals. So if a machine is over its limit from the start, the container
-  whose line took it over can be blamed. The alternative is a field that marks them as already there.
 
 ## Rules that must always hold
 1. A container replaces at most one predecessor, from the same service, and nobody is replaced twice.
@@ -32,6 +29,7 @@
    victim's replacement is blamed for the other.
 5. A service's time below strength is exactly the time when it ran fewer containers than it wanted.
 6. A log that can't be read, or that contradicts itself, gets an error with its line and no report.
+7. A container from the log's opening placements is never blamed for arriving.
 
 ## Other rules
 - A sample of a container that isn't running is skipped, with one warning on standard error for all
@@ -44,7 +42,9 @@
   an eviction or a crash in the very instant that it was placed.
 - An arrival "didn't fit" if the machine has been over its limit ever since, and it's judged by its
   memory at the eviction. Of several that are each enough, the first is blamed. A tie in growth goes to
-  the later arrival.
+  the later placement, even among the opening ones.
+- An opening placement is never counted in "arrivals added". If an overload has lasted since their
+  instant, and no cause is enough by itself, the cause adds "already over its limit when the log began".
 - A blamed arrival is shown with the memory of its placement, and with what it grew or shrank to, if
   that prints differently. Where no one container is blamed, what an arrival gained after its
   placement counts as growth.

@@ -62,7 +62,8 @@ Name any number of files, or use standard input. Each line is one JSON object:
 - `at` is an RFC 3339 time. `memory` is a number of bytes, or a size such as `512Mi` or `2G`.
 - `reason` is `evicted`, `upgrade`, `scale_down` or `crash`. Only the first is an eviction.
 - A machine needs a `limit`, and a service a `scale`, by the time of its first placement. Either can
-  change later. Begin a log with a `place` for each container that's already running.
+  change later. Begin a log with a `place` for each container that's already running. All those
+  in the instant of the earliest `place`, in any file, are the log's opening placements.
 - Lines may be in any order. Within one instant, `limit` and `scale` come first, and the rest count
   in the order that they were read. So with a file for each kind, name placements, samples and then
   kills. If a placement can follow a kill within one instant, keep both in one file, in their true
@@ -79,6 +80,7 @@ the service's next placement fills the oldest one. An upgrade may also start the
 within the limit, the cause is unknown. Otherwise it's the first of these that is enough by itself:
 
 1. A container that didn't fit when it arrived, if the machine would be within its limit without it.
+   The opening placements were already there, so only their growth can be blamed.
 2. A limit that was lowered as the machine went over it, or since. It counts from its highest point.
 3. The tenant that grew the most, measured from its lowest point since `--window` before the machine
    went over its limit.
@@ -110,8 +112,8 @@ found is only tested.
 - A machine's tenants are exactly the containers that the log has running on it, each with its latest
   memory. An eviction records their total and the machine's latest limit, from just before the kill.
 - An arrival is blamed only if it's running on the victim's machine, which is over its limit, and the
-  log's other containers there would fit. Finding out which containers didn't fit when they arrived,
-  and choosing among them, is only tested.
+  log's other containers there would fit. It's never one of the opening placements. Finding out which
+  containers didn't fit when they arrived, and choosing among them, is only tested.
 - Evictions are put into groups, which print as cascades or as other evictions, and none is lost or
   repeated in that. One is linked only to an earlier one in its group, whose victim's replacement is
   blamed for it: for arriving, or for growth that overloaded the machine within `--window` of its

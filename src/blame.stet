@@ -13,19 +13,21 @@ pub type Cause =
   | arrival(Culprit)
   | growth(Culprit)
   | limit_cut(from: Int)
-  | shared(arrived: Int, grown: Int, limit_cut_from: Int?)  // Nothing was enough by itself.
+  // Nothing was enough by itself. `is_from_start` if the overload has lasted since the log opened.
+  | shared(arrived: Int, grown: Int, limit_cut_from: Int?, is_from_start: Bool)
   | within_limit  // The log doesn't show the machine running out.
 
 pub fn Cause.culprit(self) -> Culprit? {
   match self {
     :arrival(culprit) | :growth(culprit) => culprit
-    :limit_cut(_) | :shared(_, _, _) | :within_limit => none
+    :limit_cut(_) | :shared(_, _, _, _) | :within_limit => none
   }
 }
 
 // Call this just before an eviction, while the victim is still a tenant. Growth is measured from
-// `window` before the machine went over its limit.
-pub fn diagnose(machine: Machine, window: Duration) -> Cause {
+// `window` before the machine went over its limit. `opened_at` is the time of the log's opening
+// placements.
+pub fn diagnose(machine: Machine, window: Duration, opened_at: Moment?) -> Cause {
   // An arrival is blamed only if the machine is over its limit, and the other tenants would fit.
   claim if result is :arrival(culprit) {
     machine.tenants.has(culprit.id)
@@ -34,10 +36,14 @@ pub fn diagnose(machine: Machine, window: Duration) -> Cause {
       and total(machine) - machine.tenants[culprit.id].memory <= machine.limit
   }
 
-  // And one is blamed whenever that's so of a tenant that didn't fit.
+  // It's never one of the opening placements.
+  claim if result is :arrival(culprit) { machine.tenants.get(culprit.id)?.placed_at != opened_at }
+
+  // And one is blamed whenever that's so of a later tenant that didn't fit.
   claim if machine.overload is some(overload) {
     every _, tenant in machine.tenants {
-      if tenant.arrival >= overload.arrivals_before
+      if tenant.placed_at != opened_at
+          and tenant.arrival >= overload.arrivals_before
           and total(machine) - tenant.memory <= machine.limit {
         result is :arrival(_)
       }
@@ -48,7 +54,7 @@ pub fn diagnose(machine: Machine, window: Duration) -> Cause {
   claim (result is :within_limit) == (total(machine) <= machine.limit)
 
   overload = machine.overload else return :within_limit
-  if decisive_arrival(machine, overload) is some(culprit) { return :arrival(culprit) }
+  if decisive_arrival(machine, overload, opened_at) is some(culprit) { return :arrival(culprit) }
   if machine.used <= overload.highest_limit { return :limit_cut(overload.highest_limit) }
 
   start = overload.since - window
@@ -56,7 +62,7 @@ pub fn diagnose(machine: Machine, window: Duration) -> Cause {
 
   var arrived = 0, grown = 0
   for _, tenant in machine.tenants {
-    if did_not_fit(tenant, overload) {
+    if did_not_fit(tenant, overload, opened_at) {
       brought = min(tenant.placed_with, tenant.memory)
       arrived += brought
       grown += tenant.memory - brought
@@ -65,24 +71,26 @@ pub fn diagnose(machine: Machine, window: Duration) -> Cause {
     }
   }
 
-  was_cut = overload.highest_limit > machine.limit
-  :shared(arrived, grown, if was_cut { overload.highest_limit } else { none })
+  cut_from = if overload.highest_limit > machine.limit { overload.highest_limit } else { none }
+  :shared(arrived, grown, cut_from, overload.since == opened_at)
 }
 
 spec fn total(machine: Machine) -> Int { machine.tenants.values().sum(tenant => tenant.memory) }
 
-// Whether the machine has been over its limit ever since this tenant arrived.
-fn did_not_fit(tenant: Tenant, overload: Overload) -> Bool {
-  tenant.arrival >= overload.arrivals_before
+// Whether the machine has been over its limit ever since this tenant arrived. An opening placement
+// isn't an arrival, since it stands for a container that was already running.
+fn did_not_fit(tenant: Tenant, overload: Overload, opened_at: Moment?) -> Bool {
+  tenant.placed_at != opened_at and tenant.arrival >= overload.arrivals_before
 }
 
 fn would_fit_without(machine: Machine, bytes: Int) -> Bool { machine.used - bytes <= machine.limit }
 
 // Returns the first arrival that didn't fit, and without which the rest would.
-fn decisive_arrival(machine: Machine, overload: Overload) -> Culprit? {
+fn decisive_arrival(machine: Machine, overload: Overload, opened_at: Moment?) -> Culprit? {
   var first: Culprit? = none, first_arrival = 0
   for id, tenant in machine.tenants {
-    if not did_not_fit(tenant, overload) or not would_fit_without(machine, tenant.memory) {
+    if not did_not_fit(tenant, overload, opened_at)
+        or not would_fit_without(machine, tenant.memory) {
       continue
     }
 

@@ -18,7 +18,7 @@ fn causes(lines: [Str], window: Duration = 1h) -> Text {
       :arrival(culprit) => "arrival of {cluster.container(culprit.id).name} with {culprit.bytes}"
       :growth(culprit) => "growth of {cluster.container(culprit.id).name} by {culprit.bytes}"
       :limit_cut(from) => "cut from {from}"
-      :shared(arrived, grown, _) => "{arrived} arrived and {grown} grown"
+      :shared(arrived, grown, _, _) => "{arrived} arrived and {grown} grown"
       :within_limit => "within limit"
     })
     .join(", ")

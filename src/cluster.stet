@@ -20,6 +20,8 @@ pub type Cluster {
   pub readonly evictions: List<Eviction> = [],
   // Metrics often lag a kill, so a sample with no running container doesn't spoil a log.
   pub readonly stray_samples: List<Source> = [],
+  // The time of the earliest placement. All in that instant are the log's opening placements.
+  opened_at: Moment? = none,
   service_by_name: Map<Text, Size> = Map(),
   machine_by_name: Map<Text, Size> = Map(),
   running_by_name: Map<Text, Running> = Map(),
@@ -61,6 +63,12 @@ pub type Cluster {
     }
   }
   claim every machine in @machines { machine.used == memory_on(@facts.running, machine.name) }
+  // The log opens at its first placement, and each tenant has the time of its own.
+  claim @opened_at == @facts.opened_at and (@opened_at is not none or @running_by_name.is_empty())
+  claim every name, running in @running_by_name {
+    @machines.get(running.machine) is some(machine)
+      and machine.tenants.get(running.id)?.placed_at == @facts.running.get(name)?.placed_at
+  }
   // The evictions are the log's, and each one's victim died of it.
   claim @evictions.size == @facts.evicted.size
   claim every index, eviction in @evictions {
@@ -155,6 +163,8 @@ fn Cluster.apply(edit self, event: Event, source: Source) {
 }
 
 fn Cluster.set_limit(edit self, limit: Limit) {
+  claim identical(@facts, (old @facts).after(:limit(limit)))
+
   index = @machine_by_name.get_or_insert(limit.machine, @machines.size)
   if index == @machines.size { @machines.push(Machine(limit.machine, limit.memory.bytes)) }
   @machines[index].set_limit(limit.memory.bytes, limit.at)
@@ -162,13 +172,25 @@ fn Cluster.set_limit(edit self, limit: Limit) {
 }
 
 fn Cluster.scale(edit self, scale: Scale) {
+  claim identical(@facts, (old @facts).after(:scale(scale)))
+  claim keeps_shortages(@services, old @services, scale.at)
+
   index = @service_by_name.get_or_insert(scale.service, @services.size)
   if index == @services.size { @services.push(Service(scale.service)) }
+  prove every other, service in @services { (other == index) == (service.name == scale.service) }
+  prove every other, service in @services {
+    other == index or @facts.wanted.get(service.name) == service.wanted
+  }
+
   @services[index].scale(scale.replicas, scale.at)
   @facts = proof_only(@facts.after(:scale(scale)))
 }
 
 fn Cluster.place(edit self, place: Place) {
+  claim fails == (old @facts).rules_out(:place(place))
+  claim if succeeds { identical(@facts, (old @facts).after(:place(place))) }
+  claim if succeeds { keeps_shortages(@services, old @services, place.at) }
+
   // A container joins the service that the log names, which is the only one that it can link to.
   claim if succeeds {
     @running_by_name.get(place.container) is some(running)
@@ -191,12 +213,16 @@ fn Cluster.place(edit self, place: Place) {
   @machines[machine].admit(id, place.memory.bytes, place.at)
   _ = @services[service].place(place.container, place.machine, place.at)
   @running_by_name[place.container] = Running { id, machine }
+  @opened_at = @opened_at else place.at
   proof facts.memory_after(@facts, :place(place))
   proof facts.copies_after(@facts, :place(place))
   @facts = proof_only(@facts.after(:place(place)))
 }
 
 fn Cluster.sample(edit self, sample: Sample, source: Source) {
+  claim fails == (old @facts).rules_out(:sample(sample))
+  claim if succeeds { identical(@facts, (old @facts).after(:sample(sample))) }
+
   running = @running_by_name.get(sample.container) else return @stray_samples.push(source)
   @machines[running.machine].measure(running.id, sample.memory.bytes, sample.at)
   proof facts.memory_after(@facts, :sample(sample))
@@ -205,6 +231,11 @@ fn Cluster.sample(edit self, sample: Sample, source: Source) {
 }
 
 fn Cluster.kill(edit self, kill: Kill) {
+  claim fails == (old @facts).rules_out(:kill(kill))
+  claim if succeeds { identical(@facts, (old @facts).after(:kill(kill))) }
+  claim if succeeds { keeps_shortages(@services, old @services, kill.at) }
+  claim kill.reason is :evicted or @evictions == old @evictions
+
   // A death keeps the kill's reason, which decides how it's counted and whether it can be replaced.
   claim if succeeds {
     (old @running_by_name).get(kill.container) is some(running)
@@ -216,7 +247,7 @@ fn Cluster.kill(edit self, kill: Kill) {
 
   if kill.reason is :evicted {
     host = @machines[machine]
-    cause = blame.diagnose(host, @window)
+    cause = blame.diagnose(host, @window, @opened_at)
     @evictions.push(Eviction { at: kill.at, victim: id, used: host.used, limit: host.limit, cause })
   }
 

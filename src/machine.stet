@@ -7,6 +7,7 @@ pub data Reading { memory: ByteCount, until: Moment }
 
 pub data Tenant {
   memory: ByteCount,
+  placed_at: Moment,
   placed_with: ByteCount,
   arrival: Int,  // How many containers came to the machine before this one.
   // The past readings that are lower than every later one, oldest first.
@@ -66,7 +67,7 @@ pub fn Machine.admit(edit self, id: ContainerId, memory: ByteCount, at: Moment) 
   @overload = @overload_after(@overload, used, @limit, at)
   @scrape = none
   @used = used
-  @tenants[id] = Tenant { memory, placed_with: memory, arrival: @arrivals }
+  @tenants[id] = Tenant { memory, placed_at: at, placed_with: memory, arrival: @arrivals }
   @arrivals += 1
 }
 

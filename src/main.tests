@@ -157,3 +157,16 @@ test "a time whose offset takes it out of the years 0 to 9999 is printed as it i
     expect run_command("--follow a-1", input: log).stdout.contains("  {printed}  ")
   })
 }
+
+test "the opening placements are the earliest, whichever files they're in" with scenarios {
+  with_tool(() => {
+    write_file(
+      "a",
+      logs.json_lines("0 limit m 8\n0 scale a 3\n2 place a-3 m 1\n3 kill a-1 evicted"),
+    )
+    write_file("b", logs.json_lines("1 place a-1 m 4"))
+    write_file("c", logs.json_lines("1 place a-2 m 5"))
+    expect run_command(each("a b c", "c b a")).stdout
+      .contains("when the log began; arrivals added 1 B and growth added 0 B\n")
+  })
+}

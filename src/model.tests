@@ -47,7 +47,8 @@ fn Ouster.text(self) -> Text {
     :blamed(blame) =>
       "{if blame.is_arrival { "arrival" } else { "growth" }} {blame.pod.name} {blame.bytes}"
     :limit(from) => "limit {from}"
-    :shared(arrived, grown, cut_from, _) => "shared {arrived} {grown} {cut_from else -1}"
+    :shared(arrived, grown, cut_from, is_from_start) =>
+      "shared {arrived} {grown} {cut_from else -1}{if is_from_start { " from start" } else { "" }}"
     :unknown => "unknown"
   }
 
@@ -238,7 +239,7 @@ test "the evictions and their causes match the model's" (seed: u64) {
       :arrival(culprit) => "arrival {found.container(culprit.id).name} {culprit.bytes}"
       :growth(culprit) => "growth {found.container(culprit.id).name} {culprit.bytes}"
       :limit_cut(from) => "limit {from}"
-      :shared(arrived, grown, cut_from) => "shared {arrived} {grown} {cut_from else -1}"
+      :shared(arrived, grown, cut_from, is_from_start) => "shared {arrived} {grown} {cut_from else -1}{if is_from_start { " from start" } else { "" }}"
       :within_limit => "unknown"
     }
 
@@ -503,6 +504,7 @@ test "the random logs have every kind of cause, and cascades" {
     cascade_count += cascades.group_evictions(world.replay()).count(group => group.is_cascade())
   }
 
-  expect ["arrival", "growth", "limit", "shared", "unknown"].all(word => causes.count(word) >= 5)
+  kinds = ["arrival", "growth", "limit", "shared", "from start", "unknown"]
+  expect kinds.all(kind => causes.count(kind) >= 5)
   expect cascade_count >= 20
 }

@@ -55,7 +55,7 @@ test "one instant's samples don't split an overload in two" {
 }
 
 test "offenders are listed by their overloads, then their evictions, and then their names" {
-  var lines: List<Text> = ["0 limit m 10", "0 scale victim 0"]
+  var lines: List<Text> = ["0 limit m 10", "0 scale victim 0", "0 place victim-old m 0"]
   for (name, overloads, victims_each) in [("d", 2, 1), ("c", 2, 2), ("a", 2, 1), ("b", 3, 1)] {
     lines.push("0 scale {name} 0")
     for _ in 0..overloads {

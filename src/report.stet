@@ -91,13 +91,18 @@ fn cause(cluster: Cluster, step: Step) -> Text {
       "{label(cluster, culprit.id)} {arrival(culprit)}" + (moved else origin(cluster, culprit.id))
     :growth(culprit) => "{label(cluster, culprit.id)} grew by {size(culprit.bytes)}{moved else ""}"
     :limit_cut(from) => "the machine's limit was lowered from {size(from)}"
-    :shared(arrived, grown, none) =>
-      "no one container; arrivals added {size(arrived)} and growth added {size(grown)}"
-    :shared(arrived, grown, some(from)) =>
-      "no one container; arrivals added {size(arrived)}, growth added {size(grown)}"
-        + " and the limit was lowered from {size(from)}"
+    :shared(arrived, grown, limit_cut_from, is_from_start) => {
+      start = if is_from_start { "already over its limit when the log began; " } else { "" }
+      "no one container; {start}{shares(arrived, grown, limit_cut_from)}"
+    }
     :within_limit => "unknown; the log doesn't show the machine over its limit"
   }
+}
+
+fn shares(arrived: Int, grown: Int, limit_cut_from: Int?) -> Text {
+  from = limit_cut_from else return "arrivals added {size(arrived)} and growth added {size(grown)}"
+  "arrivals added {size(arrived)}, growth added {size(grown)}"
+    + " and the limit was lowered from {size(from)}"
 }
 
 // Leaves out a change since the placement that's too small to show.

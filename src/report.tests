@@ -146,3 +146,29 @@ test "other evictions are listed by time, even if that parts one arrival's victi
   ])
   expect text.contains("CASCADES\nNone.\n") and victims(text) == "a-1 b-1 a-2"
 }
+
+// Returns the cause that's printed for a-1, in a log that opens with its machine 1 B over its
+// limit.
+fn cause_in_mid_incident(lines: Str) -> Text { cause_after("0 place b-2 m 7\n{lines}") }
+
+const from_start = "no one container; already over its limit when the log began; arrivals added"
+
+test "an overload from the log's opening counts only later arrivals, and everyone's growth" {
+  expect cause_in_mid_incident("1 place a-2 m 3") == "{from_start} 3 B and growth added 0 B"
+  expect cause_in_mid_incident("1 sample b-2 9") == "{from_start} 0 B and growth added 2 B"
+  expect cause_in_mid_incident("1 sample b-2 9\n2 limit m 8")
+    == "{from_start} 0 B, growth added 2 B and the limit was lowered from 10 B"
+}
+
+test "a cause that's enough by itself is named, even in an overload from the log's opening" {
+  expect cause_in_mid_incident("1 place a-2 m 3\n2 sample b-2 6")
+    == "a-2 (a) arrived with 3 B, as an added copy"
+  expect cause_in_mid_incident("1 sample b-2 6\n1 sample a-1 5") == "a-1 (a) grew by 1 B"
+  expect cause_in_mid_incident("1 limit m 9\n2 sample b-2 6")
+    == "the machine's limit was lowered from 10 B"
+}
+
+test "an overload isn't from the log's opening if the machine has fitted since" {
+  expect cause_in_mid_incident("1 sample b-2 6\n2 place a-2 m 3\n2 place a-3 m 3")
+    == "no one container; arrivals added 6 B and growth added 0 B"
+}
