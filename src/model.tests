@@ -9,9 +9,11 @@ import ./report
 
 pub const services = 3
 pub const minutes = 40
-pub const minute_length = 10  // Each of the model's minutes is this many in the log.
 
-// The choices for --window, in the model's minutes. The default of one hour is 6.
+// The choices for how long one of the model's minutes lasts in the log.
+const minute_lengths = [20s, 1m, 10m]
+
+// The choices for --window, in the model's minutes.
 const windows = [0, 1, 3, 6, 12, minutes]
 
 pub data Pod { name: Text, service: Int, machine: Int, placed_with: Int, memory: Int, born: Int }
@@ -36,7 +38,13 @@ pub type Why =
 
 pub data Ouster { victim: Pod, minute: Int, used: Int, limit: Int, why: Why }
 
-pub data World { window: Int, pictures: List<Picture>, script: List<Text>, evictions: List<Ouster> }
+pub data World {
+  minute_length: Duration,
+  window: Int,
+  pictures: List<Picture>,
+  script: List<Text>,
+  evictions: List<Ouster>,
+}
 
 fn Ouster.blame(self) -> Blame? {
   if @why is :blamed(blame) { blame } else { none }
@@ -73,14 +81,15 @@ pub fn World.after(self, minute: Int) -> read Picture {
 fn World.add(edit self, picture: Picture, line: Str, machine: Int? = none) {
   is_after_sample = line.starts_with("sample ")
   @pictures.push(Picture { ..picture, changed_machine: machine, is_after_sample })
-  @script.push("{picture.minute * minute_length} {line}")
+  @script.push("{@minute_length * picture.minute} {line}")
 }
 
 pub fn random_world(seed: u64) -> World {
   var rng = random.new(seed)
   var now = Picture { minute: 0, limits: [12; 3], wanted: [2; services], pods: [] }
   window = windows[rng.below(windows.size)]
-  var world = World { window, pictures: [], script: [], evictions: [] }
+  minute_length = minute_lengths[rng.below(minute_lengths.size)]
+  var world = World { minute_length, window, pictures: [], script: [], evictions: [] }
   for machine in 0..3 { world.add(now, "limit m{machine} 12", machine) }
   for service in 0..services { world.add(now, "scale s{service} 2") }
 
@@ -227,9 +236,7 @@ fn growth(pictures: [Picture], pod: Pod, start: Int) -> Int {
   pod.memory - lowest
 }
 
-fn World.replay(self) -> Cluster {
-  logs.replay(@script.join("\n"), 1m * (@window * minute_length))
-}
+fn World.replay(self) -> Cluster { logs.replay(@script.join("\n"), @minute_length * @window) }
 
 test "the evictions and their causes match the model's" (seed: u64) {
   world = random_world(seed)
@@ -257,13 +264,16 @@ test "time below strength matches a count of the minutes" (seed: u64) {
     }
 
     spells = found.services[service].shortages.spells(found.end)
-    expect spells.sum(spell => spell.length() / 1m) == short_minutes * minute_length
+    expect spells.sum(spell => spell.length().micros())
+      == (world.minute_length * short_minutes).micros()
   }
 }
 
-// Returns "predecessor>successor" for each replacement in a service.
-pub fn joins(world: World, service: Int) -> Set<Text> {
-  var found = Set<Text>(), waiting = List<Text>(), spares = List<Pod>()
+// Each is "dead>taker". A cover is a spare that took a place without counting as a replacement.
+pub data Takeovers { joins: Set<Text> = Set(), covers: Set<Text> = Set() }
+
+pub fn takeovers(world: World, service: Int) -> Takeovers {
+  var found = Takeovers {}, waiting = List<Text>(), spares = List<Pod>()
   for index in 1..world.pictures.size {
     now = world.pictures[index]
     surplus = now.pods.count(pod => pod.service == service) - now.wanted[service]
@@ -271,15 +281,21 @@ pub fn joins(world: World, service: Int) -> Set<Text> {
     if not words[2].starts_with("s{service}") { continue }
 
     if words[1] == "place" {
-      if not waiting.is_empty() { _ = found.add("{waiting.remove(0)}>{words[2]}") }
+      if not waiting.is_empty() { _ = found.joins.add("{waiting.remove(0)}>{words[2]}") }
       if surplus > 0 { spares.push(now.pods[now.pods.size - 1]) }
     } else if words[1] == "kill" {
       if spares.any(pod => pod.name == words[2]) {
         spares.retain(pod => pod.name != words[2])
       } else if not spares.is_empty() {
         spare = spares.remove(0)
-        is_timely = words[3] == "upgrade" or world.pictures[spare.born].minute == now.minute
-        if is_timely and words[3] != "scale_down" { _ = found.add("{words[2]}>{spare.name}") }
+        lead = world.minute_length * (now.minute - world.pictures[spare.born].minute)
+        is_early_replacement = words[3] == "evicted"
+          and lead <= 60s
+          and now.changed_machine != spare.machine
+          and not is_opening(world.pictures, spare.born)
+        is_timely = words[3] == "upgrade" or lead == 0s or is_early_replacement
+        edit kind = if is_timely and words[3] != "scale_down" { found.joins } else { found.covers }
+        _ = kind.add("{words[2]}>{spare.name}")
       } else if words[3] != "scale_down" {
         waiting.push(words[2])
       }
@@ -299,7 +315,7 @@ test "the replacements match the model's" (seed: u64) {
       "{container.name}>{service.containers[try container.successor].name}"
     })
 
-    expect Set.of(found) == joins(world, index)
+    expect Set.of(found) == takeovers(world, index).joins
   }
 }
 
@@ -313,7 +329,9 @@ test "a predecessor is dead, wasn't scaled down, and is replaced once" (seed: u6
       expect predecessor.name.starts_with(service.name) and container.name.starts_with(service.name)
       death = predecessor.death else panic("{predecessor.name} is still running")
       expect death.reason != :scale_down
-      expect death.reason == :upgrade or death.at <= container.placed_at
+      may_be_early = death.reason == :evicted and container.machine != predecessor.machine
+      grace = if may_be_early { 60s } else { 0s }
+      expect death.reason == :upgrade or death.at - grace <= container.placed_at
     }
   }
 }
@@ -399,7 +417,7 @@ test "samples that were taken together give one report, in any order" (seed: u64
 
 // Returns, for each eviction, the position of the earlier one that led to it.
 fn World.parents(self) -> List<Int?> {
-  replacements = List.filled_by(services, service => joins(self, service))
+  replacements = List.filled_by(services, service => takeovers(self, service).joins)
   var parents = List<Int?>()
   for index, ouster in @evictions {
     parents.push(@evictions[..index].find_where(earlier => {
@@ -507,4 +525,10 @@ test "the random logs have every kind of cause, and cascades" {
   kinds = ["arrival", "growth", "limit", "shared", "from start", "unknown"]
   expect kinds.all(kind => causes.count(kind) >= 5)
   expect cascade_count >= 20
+}
+
+test "the random logs have early replacements and covers" {
+  reports = List.filled_by(20, seed => report.overview(random_world(u64(seed)).replay())).join("")
+  kinds = ["placed 20s earlier", "placed 1m0s earlier", "covered by"]
+  expect kinds.all(kind => reports.count(kind) >= 5)
 }

@@ -5,29 +5,29 @@ import unicode
 import server/scenarios { CommandResult, run_command }
 import ./logs
 import ./main
-import ./model { Blame, Link, Pod, World, minute_length, minutes, random_world, services }
+import ./model { Blame, Link, Ouster, Pod, World, minutes, random_world, services }
 
 // Runs the tool on the log, with the instants shuffled and each one's settings put last.
 fn expect_output(world: World, options: Str, expected: Str) {
   var rng = random.new(u64(world.script.size))
   ranks = List.filled_by(minutes + 1, _ => rng.below(1000))
   lines = world.script.sorted_by(line => {
-    minute = line.cut(' ').0.to_int() else panic("a line begins with its time")
-    (ranks[minute / minute_length], line.contains(" limit ") or line.contains(" scale "))
+    minute = (logs.time_of(line) - logs.minute(0)) / world.minute_length
+    (ranks[minute], line.contains(" limit ") or line.contains(" scale "))
   })
 
   scenarios.run(main.main, autostart: false, () => {
-    arguments = "--window {world.window * minute_length}m {options}".trim()
+    arguments = "--window {span(world, world.window)} {options}".trim()
     expect run_command(arguments, input: logs.json_lines(lines.join("\n")))
       == CommandResult { stdout: expected }
   })
 }
 
-fn instant(minute: Int) -> Text {
-  time.Timestamp.of(logs.minute(minute * minute_length)).text()
+fn instant(world: World, minute: Int) -> Text {
+  time.Timestamp.of(logs.minute(0) + world.minute_length * minute).text()
 }
 
-fn span(length: Int) -> Text { time.format_duration(1m * (length * minute_length)) }
+fn span(world: World, length: Int) -> Text { time.format_duration(world.minute_length * length) }
 
 fn label(pod: Pod) -> Text { "{pod.name} (s{pod.service})" }
 
@@ -68,7 +68,7 @@ fn lives_of(world: World) -> List<Life> {
   }
 
   for service in 0..services {
-    for join in model.joins(world, service) {
+    for join in model.takeovers(world, service).joins {
       [before, after] = join.split('>').map(name => position_of(lives, name)) else panic("a pair")
       lives[before].successor = after
       lives[after].predecessor = before
@@ -111,7 +111,22 @@ fn nobody(is_from_start: Bool) -> Text {
   "no one container{if is_from_start { "; already over its limit when the log began" } else { "" }}"
 }
 
-fn step_text(lives: [Life], bullet: Str, link: Link) -> Text {
+fn outcome(world: World, lives: [Life], ouster: Ouster) -> Text {
+  if lives[position_of(lives, ouster.victim.name)].successor is some(index) {
+    next = lives[index]
+    replaced = "replaced by {next.pod.name} on m{next.pod.machine}"
+    delay = next.placed - ouster.minute
+    if delay < 0 { return "{replaced}, placed {span(world, -delay)} earlier" }
+    return "{replaced} after {span(world, delay)}"
+  }
+
+  covers = model.takeovers(world, ouster.victim.service).covers
+  cover = lives.first_where(life => covers.has("{ouster.victim.name}>{life.pod.name}"))
+    else return "not replaced"
+  "covered by {cover.pod.name} on m{cover.pod.machine}, which was already running"
+}
+
+fn step_text(world: World, lives: [Life], bullet: Str, link: Link) -> Text {
   ouster = link.ouster
   cause: Text = match ouster.why {
     :blamed(blame) => blame_text(lives, blame, link.parent)
@@ -124,15 +139,10 @@ fn step_text(lives: [Life], bullet: Str, link: Link) -> Text {
     :unknown => "unknown; the log doesn't show the machine over its limit"
   }
 
-  outcome = lives[position_of(lives, ouster.victim.name)].successor.map(index => {
-    next = lives[index]
-    "replaced by {next.pod.name} on m{next.pod.machine} after {span(next.placed - ouster.minute)}"
-  })
-
   indent = " ".repeat(bullet.size)
-  "{bullet}{instant(ouster.minute)}  {label(ouster.victim)} evicted from m{ouster.victim.machine}, "
+  "{bullet}{instant(world, ouster.minute)}  {label(ouster.victim)} evicted from m{ouster.victim.machine}, "
     + "{usage(ouster.used, ouster.limit)}\n"
-    + "{indent}cause: {cause}\n{indent}{outcome else "not replaced"}\n"
+    + "{indent}cause: {cause}\n{indent}{outcome(world, lives, ouster)}\n"
 }
 
 fn is_cascade(group: [Link]) -> Bool { group.any(link => link.parent is not none) }
@@ -143,10 +153,10 @@ fn cascades_text(world: World, lives: [Life]) -> Text {
     machines = Set.of(group.map(link => link.ouster.victim.machine)).size
     length = group[group.size - 1].ouster.minute - group[0].ouster.minute
     var out = "Cascade {parts.size + 1}: {group.size} evictions"
-      + " on {machines.with_noun("machine", "machines")} in {span(length)}\n"
+      + " on {machines.with_noun("machine", "machines")} in {span(world, length)}\n"
     for index, link in group {
       padding = if group.size >= 10 and index < 9 { "   " } else { "  " }
-      out.add(step_text(lives, "{padding}{index + 1}. ", link))
+      out.add(step_text(world, lives, "{padding}{index + 1}. ", link))
     }
 
     parts.push(out)
@@ -157,7 +167,10 @@ fn cascades_text(world: World, lives: [Life]) -> Text {
 
 fn others_text(world: World, lives: [Life]) -> Text {
   links = world.groups().filter(group => not is_cascade(group)).flat_map(group => group)
-  links.sorted_by(link => link.ouster.minute).map(link => step_text(lives, "  - ", link)).join("")
+  links
+    .sorted_by(link => link.ouster.minute)
+    .map(link => step_text(world, lives, "  - ", link))
+    .join("")
 }
 
 fn offenders_text(world: World) -> Text {
@@ -199,9 +212,9 @@ fn strength_text(world: World) -> Text {
     rows.push([
       "",
       "s{service}",
-      span(lengths.sum()),
+      span(world, lengths.sum()),
       "{lengths.size}",
-      span(lengths.max() else 0),
+      span(world, lengths.max() else 0),
       "{running} of {last.wanted[service]} running",
     ])
   }
@@ -242,7 +255,7 @@ test "--tenants-at matches the model's picture" (seed: u64) with scenarios {
     expected.add(unicode.format_table(rows, [:left, :left, :left, :right]))
   }
 
-  expect_output(world, "--tenants-at {instant(minute)}", expected)
+  expect_output(world, "--tenants-at {instant(world, minute)}", expected)
 }
 
 test "--follow matches the model's chain" (seed: u64) with scenarios {
@@ -256,11 +269,11 @@ test "--follow matches the model's chain" (seed: u64) with scenarios {
   var rows: List<List<Text>> = [["container", "machine", "placed", "fate"]]
   for index in chain {
     life = lives[index]
-    fate = life.ended.map(ended => "{life.fate} after {span(ended - life.placed)}")
+    fate = life.ended.map(ended => "{life.fate} after {span(world, ended - life.placed)}")
     rows.push([
       life.pod.name,
       "m{life.pod.machine}",
-      instant(life.placed),
+      instant(world, life.placed),
       fate else "still running",
     ])
   }
