@@ -10,11 +10,6 @@
   a lowered limit isn't blamed if the machine still fitted under it.
 - **How long after a move does a container's growth still belong to the cascade that moved it?**
   Today one hour, which is also how far back growth is measured.
-- **Is an eviction replaced if it leaves its service at strength?** Today it isn't, unless the new copy
-  was the oldest spare and was placed in that very instant. So the report says "not replaced", and the
-  cascade stops, if the scheduler starts the new copy seconds before it logs the kill, or if the
-  eviction comes while an upgrade has an extra copy running. The alternative is to join them within
-  some grace period, which could mistake an upgrade's copy for a replacement.
 - **Should the command work out the order of one instant's placements and kills?** Today it believes
   the order that they're read in, which matters if the log's clock is coarse. A placement that's read
   before the kill that made room for it counts as not fitting, and can be blamed for that eviction. If
@@ -38,8 +33,11 @@
   characters. Unknown fields and blank lines are skipped, and times are kept to the microsecond.
 - Scaling down cancels the newest vacancies. A placement that fills none is "an added copy".
 - A container that's placed above strength is a spare. When an older one dies, the oldest spare takes
-  its place, and no vacancy opens. The spare counts as its replacement only after an upgrade, or after
-  an eviction or a crash in the very instant that it was placed.
+  its place, and no vacancy opens. The spare counts as its replacement only after an upgrade, after
+  an eviction or a crash in the very instant that it was placed, or as README.md's early replacement.
+- An early replacement reads "placed 2s earlier", and one from the kill's own instant "after 0s". An
+  evicted spare is "not replaced", and so is an eviction that leaves its service at strength with no
+  spare.
 - An arrival "didn't fit" if the machine has been over its limit ever since, and it's judged by its
   memory at the eviction. Of several that are each enough, the first is blamed. A tie in growth goes to
   the later placement, even among the opening ones.
@@ -54,7 +52,8 @@
   between them, so their order doesn't matter.
 - Evictions that are blamed on one container in one overload share a cascade. They're a cascade only
   if one led to a further eviction, and are otherwise under "other evictions".
-- An eviction leads only to ones that come after it in the log, even within one instant.
+- An eviction leads only to ones that come after it in the log, even within one instant, or if its
+  replacement started early.
 - Cascades are listed largest first, offenders by their overloads and then their evictions, and
   services by their time below strength. Ties go to the earlier cascade, or the first name. An
   offender's row names its first five machines.

@@ -76,6 +76,12 @@ The whole log is held in memory. Ten million events took 6 seconds and 1.4 GB.
 **Replacements.** A kill that leaves a service short opens a vacancy, unless it's a `scale_down`, and
 the service's next placement fills the oldest one. An upgrade may also start the new copy first.
 
+So may an eviction, if its victim gets time to shut down. The oldest spare, which is a copy that was
+placed above strength, takes the victim's place. It counts as an early replacement if it was placed on
+another machine, at most 60 seconds before the kill, and isn't an opening placement. Any spare from the
+kill's own instant counts too. Otherwise the victim is "covered by" the spare, which joins nothing. The
+log can't prove why a copy was started, so during an upgrade this rule can join the wrong copy, or none.
+
 **Causes.** A machine's use is the sum of its tenants' latest memory, the victim's included. If that's
 within the limit, the cause is unknown. Otherwise it's the first of these that is enough by itself:
 
@@ -106,7 +112,7 @@ found is only tested.
 
 - A container replaces at most one predecessor, from the same service, and none is replaced twice. A
   container that's still running, or that was scaled down, is never replaced. Which predecessor is
-  chosen is only tested.
+  chosen, and whether a spare replaces it or only covers for it, is only tested.
 - The evictions are exactly the kills whose reason is `evicted`, in order. Each has that kill's time,
   and its victim is the container that was killed, with the service and machine of its placement.
 - A machine's tenants are exactly the containers that the log has running on it, each with its latest

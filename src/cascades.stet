@@ -111,7 +111,7 @@ spec fn are_parents(cluster: Cluster, parents: [Size?]) -> Bool {
 
 // Returns, for each eviction, the position of the first one in its group. An eviction belongs with
 // its parent, and with the others that one container pushed out in one overload. Those can begin
-// apart, if the log has the first of them just before the parent, in the same instant.
+// apart, if the replacement started early and the log has the first of them before the parent.
 fn find_origins(evictions: [Eviction], parents: [Size?]) -> List<Size> {
   var related = graph.UnionFind(), first_by_offense = Map<(ContainerId, Int), Size>()
   for index, eviction in evictions {

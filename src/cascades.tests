@@ -124,3 +124,13 @@ test "a victim that is logged before its culprit's predecessor joins its sibling
     "1 kill b-1 evicted",
   ]) == "big-1 a-1 b-1<a-1"
 }
+
+test "an early replacement links only the evictions that are logged after its predecessor's" {
+  early = "10s place a-2 n 9\n20s kill b-1 evicted\n30s kill a-1 evicted"
+  expect groups([early]) == "b-1 | a-1"
+  expect groups(["0 place big-1 n 2", early, "40s kill big-1 evicted"]) == "b-1 a-1 big-1<a-1"
+}
+
+test "a spare that only covers for an evicted container joins no cascade" {
+  expect groups(["1 place a-2 n 4", "3 kill a-1 evicted", "4 kill b-1 evicted"]) == "a-1 | b-1"
+}

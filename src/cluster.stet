@@ -177,11 +177,6 @@ fn Cluster.scale(edit self, scale: Scale) {
 
   index = @service_by_name.get_or_insert(scale.service, @services.size)
   if index == @services.size { @services.push(Service(scale.service)) }
-  prove every other, service in @services { (other == index) == (service.name == scale.service) }
-  prove every other, service in @services {
-    other == index or @facts.wanted.get(service.name) == service.wanted
-  }
-
   @services[index].scale(scale.replicas, scale.at)
   @facts = proof_only(@facts.after(:scale(scale)))
 }
@@ -252,7 +247,7 @@ fn Cluster.kill(edit self, kill: Kill) {
   }
 
   @machines[machine].release(id, kill.at)
-  @services[id.service].kill(id.index, Death { at: kill.at, reason: kill.reason })
+  @services[id.service].kill(id.index, Death { at: kill.at, reason: kill.reason }, @opened_at)
   proof facts.memory_after(@facts, :kill(kill))
   proof facts.copies_after(@facts, :kill(kill))
   @facts = proof_only(@facts.after(:kill(kill)))

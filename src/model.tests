@@ -528,7 +528,7 @@ test "the random logs have every kind of cause, and cascades" {
 }
 
 test "the random logs have early replacements and covers" {
-  reports = List.filled_by(20, seed => report.overview(random_world(u64(seed)).replay())).join("")
+  reports = List.filled_by(60, seed => report.overview(random_world(u64(seed)).replay())).join("")
   kinds = ["placed 20s earlier", "placed 1m0s earlier", "covered by"]
   expect kinds.all(kind => reports.count(kind) >= 5)
 }

@@ -124,9 +124,15 @@ fn origin(cluster: Cluster, id: ContainerId) -> Text {
 }
 
 fn outcome(cluster: Cluster, eviction: Eviction) -> Text {
-  index = cluster.container(eviction.victim).successor else return "not replaced"
-  successor = cluster.container(ContainerId { ..eviction.victim, index })
-  "replaced by {successor.name} on {successor.machine} after {span(successor.placed_at - eviction.at)}"
+  victim = cluster.container(eviction.victim)
+  index = victim.successor else victim.cover else return "not replaced"
+  next = cluster.container(ContainerId { ..eviction.victim, index })
+  who = "{next.name} on {next.machine}"
+  if victim.successor is none { return "covered by {who}, which was already running" }
+
+  delay = next.placed_at - eviction.at
+  if delay < 0s { return "replaced by {who}, placed {span(-delay)} earlier" }
+  "replaced by {who} after {span(delay)}"
 }
 
 fn label(cluster: Cluster, id: ContainerId) -> Text {

@@ -172,3 +172,14 @@ test "an overload isn't from the log's opening if the machine has fitted since" 
   expect cause_in_mid_incident("1 sample b-2 6\n2 place a-2 m 3\n2 place a-3 m 3")
     == "no one container; arrivals added 6 B and growth added 0 B"
 }
+
+test "an early replacement's head start is printed, however short, unless it has none" {
+  (placed, ending) = each(("1m", " after 0s"), ("59.999s", ", placed 1ms earlier"))
+  expect overview_of(["{placed} place a-2 n 1", "1 kill a-1 evicted"])
+    .ends_with("    replaced by a-2 on n{ending}\n")
+}
+
+test "an evicted spare is neither replaced nor covered" {
+  expect overview_of(["1 place a-2 m 1", "1 place a-3 n 1", "2 kill a-2 evicted"])
+    .ends_with("    not replaced\n")
+}

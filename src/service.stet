@@ -2,6 +2,9 @@
 import ./events { Reason, Replicas }
 import ./shortages { Shortages }
 
+// How long before an eviction is logged its replacement may start, while the victim shuts down.
+const max_head_start = 60s
+
 // Positions in the cluster's list of services, and in that service's list of containers.
 pub data ContainerId { service: Size, index: Size }
 
@@ -16,6 +19,7 @@ pub data Container {
   death: Death? = none,
   predecessor: Size? = none,
   successor: Size? = none,
+  cover: Size? = none,  // The spare that took its place, if that doesn't count as a replacement.
 }
 
 pub type Service {
@@ -74,7 +78,7 @@ spec fn is_same_life(a: Container, b: Container) -> Bool {
 pub fn Service.new(name: Str) -> Service { Service { name } }
 
 pub fn Service.scale(edit self, replicas: Replicas, at: Moment) {
-  claim @shortages.continues(old @shortages, at)
+  claim @wanted == replicas and @name == old @name and @shortages.continues(old @shortages, at)
 
   while @vacancies.size > max(replicas - @running, 0) { @vacancies.pop_back() }
   @wanted = replicas
@@ -105,7 +109,8 @@ pub fn Service.place(edit self, name: Str, machine: Str, at: Moment) -> Size {
   index
 }
 
-pub fn Service.kill(edit self, index: Size, death: Death) {
+// `opened_at` is the time of the log's opening placements.
+pub fn Service.kill(edit self, index: Size, death: Death, opened_at: Moment?) {
   require index < @containers.size, @containers[index].death is none
   claim @running == old @running - 1 and @shortages.continues(old @shortages, death.at)
   claim @containers.size == old @containers.size
@@ -121,7 +126,11 @@ pub fn Service.kill(edit self, index: Size, death: Death) {
     @spare_count -= 1
   } else if @spare_count > 0 {
     spare = @promote_spare()
-    if was_placed_for(@containers[spare], death) { join(edit @containers, index, spare) }
+    if was_placed_for(@containers[spare], @containers[index], death, opened_at) {
+      join(edit @containers, index, spare)
+    } else {
+      @containers[index].cover = spare
+    }
   } else if death.reason != :scale_down and @vacancies.size < @wanted - @running {
     @vacancies.push_back(index)
   }
@@ -147,12 +156,17 @@ pub fn Service.succession(self, first: Size) -> List<Size> {
   chain
 }
 
-// Only an upgrade is known ahead of time. But a log's clock may be too coarse to show that any
-// other replacement came after the death that it answered.
-fn was_placed_for(spare: Container, death: Death) -> Bool {
+// An upgrade is known well ahead of time, and an eviction a little. A crash isn't, but a log's
+// clock may be too coarse to show that a replacement came after the death that it answered.
+fn was_placed_for(spare: Container, dead: Container, death: Death, opened_at: Moment?) -> Bool {
+  head_start = death.at - spare.placed_at
+
+  // An opening placement doesn't say when its container really started.
+  may_be_early = spare.machine != dead.machine and spare.placed_at != opened_at
   match death.reason {
     :upgrade => true
-    :evicted | :crash => spare.placed_at == death.at
+    :evicted => head_start == 0s or (may_be_early and head_start <= max_head_start)
+    :crash => head_start == 0s
     :scale_down => false
   }
 }

@@ -11,7 +11,7 @@ fn service_of(replicas: Replicas) -> Service {
 fn Service.place_at(edit self, at: Int) { _ = @place("api", "m", minute(at)) }
 
 fn Service.kill_at(edit self, at: Int, index: Size, reason: Reason) {
-  @kill(index, Death { at: minute(at), reason })
+  @kill(index, Death { at: minute(at), reason }, opened_at: minute(0))
 }
 
 // Returns each (predecessor, successor).
@@ -67,12 +67,41 @@ test "an upgrade may start each new copy before it stops the old one" {
   expect service.joins() == [(0, 2), (1, 3)]
 }
 
-test "a spare replaces an evicted container only if it was placed in the same instant" {
+test "a spare on the victim's machine replaces it only if it was placed in the same instant" {
   var service = service_of(1)
   service.place_at(1)
   at = each(1, 2)
   service.kill_at(at, 0, :evicted)
   expect service.joins().has((0, 1)) == (at == 1)
+}
+
+test "a spare on another machine may start up to 60 seconds before an eviction, but not a crash" {
+  (reason, head_start, is_joined) = each(
+    (Reason.evicted, 1us, true),
+    (Reason.evicted, 60s, true),
+    (Reason.evicted, 60s + 1us, false),
+    (Reason.crash, 1us, false),
+    (Reason.scale_down, 1us, false),
+  )
+  var service = service_of(1)
+  _ = service.place("api", "n", minute(5) - head_start)
+  service.kill_at(5, 0, reason)
+  expect service.joins().has((0, 1)) == is_joined
+}
+
+test "an opening placement replaces an evicted container only in that very instant" {
+  var service = service_of(1)
+  _ = service.place("api", "n", minute(0))
+  at = each(0, 1)
+  service.kill_at(at, 0, :evicted)
+  expect service.joins().has((0, 1)) == (at == 0)
+}
+
+test "only the oldest spare takes an evicted container's place, though a newer one is timely" {
+  var service = service_of(1)
+  for at in [1, 5] { _ = service.place("api", "n", minute(at)) }
+  service.kill_at(6, 0, :evicted)
+  expect service.joins().is_empty() and service.containers[0].cover == 1
 }
 
 test "a spare that dies, or that a scale-up makes regular, replaces nobody" {
