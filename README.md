@@ -129,7 +129,8 @@ found is only tested.
 - The events are replayed in order of time. They're refused exactly when one contradicts those before
   it, or gives a machine more memory than can be counted, and the error is about the first that does.
   The report, `--follow` and `--tenants-at` print only if no line failed to parse and the replay
-  succeeded. That every line's event reaches the replay is only tested.
+  succeeded. Every event that's parsed reaches the replay, once. That each line of each file is handed
+  to the parser is only tested.
 
 **Only tested:** reading the lines and their numbers, the order within one instant, when an overload
 begins and ends, the memory that a container arrived with, the causes other than an arrival, repeat
@@ -138,6 +139,7 @@ that's printed, and the exit codes.
 
 Besides examples, the tests give the command shuffled random logs, under several windows, and compare
 its whole output with a slow model's (src/model.tests, src/printed.tests). That covers the report,
-`--follow` and `--tenants-at`. Those logs are small and valid, and never use a name twice, so bad
-lines, skipped samples and reused names have only examples. A script runs a million events through
+`--follow` and `--tenants-at`. They also repeat a random placement or kill, and expect an error. Those
+logs are small and never use a name twice, so other bad lines, skipped samples and reused names have
+only examples. A script runs a million events through
 the built program.

@@ -243,3 +243,15 @@ test "spares are taken oldest first, and an opening placement only covers" with 
     """
   expect_result("", log, CommandResult { stdout: expected })
 }
+
+test "a kill that's logged twice gets an error and no report" with scenarios {
+  log = """
+    0 limit node-a 8Gi
+    0 scale api 1
+    0 place api-1 node-a 4Gi
+    30s kill api-1 evicted
+    30s kill api-1 evicted
+    """
+  stderr = "hog: -:5: container api-1 isn't running\n"
+  expect_result("", log, CommandResult { exit_code: 1, stderr })
+}

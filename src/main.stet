@@ -24,6 +24,10 @@ Options is cli.Cli {
 data NoSuchContainer { name: Text }
 
 fn read_file(path: Path?, file: Int, edit entries: List<Entry>) {
+  claim if succeeds {
+    entries == old entries + events.parse_line.calls.filter_map(call => try call.result)
+  }
+
   var line = 0
   io.reader_or_stdin(path).each_line(text => {
     line += 1
@@ -34,6 +38,11 @@ fn read_file(path: Path?, file: Int, edit entries: List<Entry>) {
 fn read_logs(files: [cli.FileOrDash]) -> List<Entry> {
   claim if succeeds {
     events.parse_line never failed and events.is_in_order(result)
+  }
+
+  // No event that was parsed is dropped, repeated or changed, so none can hide a contradiction.
+  claim if succeeds {
+    is_permutation(result, events.parse_line.calls.filter_map(call => try call.result))
   }
 
   var entries = List<Entry>()

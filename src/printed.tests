@@ -280,3 +280,21 @@ test "--follow matches the model's chain" (seed: u64) with scenarios {
 
   expect_output(world, "--follow {lives[chosen].pod.name}", unicode.format_table(rows, []))
 }
+
+test "any placement or kill that's logged twice is refused at its second line" (seed: u64)
+    with scenarios {
+  var script = random_world(seed).script
+  candidates = script.filter(line => line.contains(" place ") or line.contains(" kill "))
+  line = candidates[Int(seed % u64(candidates.size))]
+  index = script.find(line) else panic("it came from the script")
+  script.insert(index, line)
+
+  words = line.words().list()
+  problem = if words[1] == "place" { "is already running" } else { "isn't running" }
+  scenarios.run(main.main, autostart: false, () => {
+    expect run_command("", input: logs.json_lines(script.join("\n"))) == CommandResult {
+      exit_code: 1,
+      stderr: "hog: -:{index + 2}: container {words[2]} {problem}\n",
+    }
+  })
+}
