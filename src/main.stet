@@ -67,6 +67,15 @@ fn run(options: Options) -> Text {
     any read_logs(_) returned log { cluster.replay(log, _) returned _ }
   }
 
+  // The report is of that replay, so it runs to the log's last event, even a skipped sample.
+  claim before report.overview(shown) {
+    any read_logs(_) returned log {
+      any cluster.replay(replayed, window) returned history {
+        replayed == log and window == options.window and identical(history, shown)
+      }
+    }
+  }
+
   entries = read_logs(options.files)
   history = cluster.replay(entries, options.window)
   if history.stray_samples.first() is some(first) {

@@ -298,3 +298,16 @@ test "any placement or kill that's logged twice is refused at its second line" (
     }
   })
 }
+
+test "a skipped sample ends a log just as an event that changes nothing does" (seed: u64)
+    with scenarios {
+  world = random_world(seed)
+  log = logs.json_lines(world.script.join("\n"))
+  end = world.minute_length * (minutes + 1)
+  skipped = logs.json_lines("{end} sample nobody 1")
+  unchanged = logs.json_lines("{end} scale s0 {world.after(minutes).wanted[0]}")
+  scenarios.run(main.main, autostart: false, () => {
+    result = run_command("", input: log + skipped)
+    expect result.exit_code == 0 and result.stdout == run_command("", input: log + unchanged).stdout
+  })
+}
