@@ -1,20 +1,7 @@
 # Notes
 
 ## Open questions
-- **What does the input look like?** The spec names no format. The command reads JSON Lines of its
-  own, and a converter for a real scheduler's logs is left to the user.
-- **How is a planned kill told from an eviction?** Every kill has to give its reason, and the reason
-  is believed. Guessing it from memory use could count an upgrade on a full machine as an eviction.
-- **Is an arrival that fitted to blame when a neighbor then grows a little?** The spec allows either
-  answer. Today the growth is blamed, however small, and an arrival only if it didn't fit. Likewise,
-  a lowered limit isn't blamed if the machine still fitted under it.
-- **How long after a move does a container's growth still belong to the cascade that moved it?**
-  Today one hour, which is also how far back growth is measured.
-- **Should the command work out the order of one instant's placements and kills?** Today it believes
-  the order that they're read in, which matters if the log's clock is coarse. A placement that's read
-  before the kill that made room for it counts as not fitting, and can be blamed for that eviction. If
-  it reuses the victim's name, the log is refused. And of two evictions in one instant, the first can't
-  follow from the second. The alternative is to guess, or to add a sequence number to the format.
+None.
 
 ## Rules that must always hold
 1. A container replaces at most one predecessor, from the same service, and nobody is replaced twice.
@@ -27,6 +14,7 @@
 7. A container from the log's opening placements is never blamed for arriving.
 
 ## Other rules
+- A kill's reason is believed, whatever its machine's memory was.
 - A sample of a container that isn't running is skipped, with one warning on standard error for all
   of them. A kill of one, or a placement of one that is running, is an error.
 - A container's name can be used again once it's dead. Names can't be blank or hold control
@@ -43,6 +31,8 @@
   the later placement, even among the opening ones.
 - An opening placement is never counted in "arrivals added". If an overload has lasted since their
   instant, and no cause is enough by itself, the cause adds "already over its limit when the log began".
+- An arrival that fitted isn't blamed when a neighbor then grows, and nor is a lowered limit that the
+  machine still fitted under. The growth is blamed, however small.
 - A blamed arrival is shown with the memory of its placement, and with what it grew or shrank to, if
   that prints differently. Where no one container is blamed, what an arrival gained after its
   placement counts as growth.
