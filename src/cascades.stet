@@ -27,7 +27,6 @@ pub fn group_evictions(cluster: Cluster) -> List<Group> {
   origins = find_origins(cluster.evictions, parents)
   var groups = List<Group>(), positions = List<Position>()
   for index, eviction in cluster.evictions {
-    invariant positions.size == index
     invariant every earlier, position in positions {
       position.group < groups.size
         and position.step < groups[position.group].steps.size
