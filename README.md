@@ -125,13 +125,13 @@ found is only tested.
   blamed for it: for arriving, or for growth that overloaded the machine within `--window` of its
   move. That the groups keep every such link, and which others share a group, is only tested.
 - A service's total time below strength is exactly the time that the log has it running fewer
-  containers than it wanted. The report is given the replay of the whole log, skipped samples and
-  all. A service's number of spells, and the longest, are only tested.
+  containers than it wanted, up to the last event, even if that's a skipped sample. Its number of
+  spells, and the longest, are only tested.
 - The events are replayed in order of time. They're refused exactly when one contradicts those before
   it, or gives a machine more memory than can be counted, and the error is about the first that does.
   The report, `--follow` and `--tenants-at` print only if no line failed to parse and the replay
-  succeeded. Every event that's parsed reaches the replay, once. That each line of each file is handed
-  to the parser is only tested.
+  succeeded. Every event that's parsed reaches the replay, once, and the report is made from that
+  replay. That each line of each file is handed to the parser is only tested.
 
 **Only tested:** reading the lines and their numbers, the order within one instant, when an overload
 begins and ends, the memory that a container arrived with, the causes other than an arrival, repeat
@@ -142,5 +142,4 @@ Besides examples, the tests give the command shuffled random logs, under several
 its whole output with a slow model's (src/model.tests, src/printed.tests). That covers the report,
 `--follow` and `--tenants-at`. They also repeat a random placement or kill, and end a log with a skipped
 sample. Those logs are small and never use a name twice, so other bad lines, other skipped samples and
-reused names have only examples. A script runs a million events through
-the built program.
+reused names have only examples. A script runs a million events through the built program.
