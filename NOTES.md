@@ -12,6 +12,9 @@ None.
 5. A service's time below strength is exactly the time when it ran fewer containers than it wanted.
 6. A log that can't be read, or that contradicts itself, gets an error with its line and no report.
 7. A container from the log's opening placements is never blamed for arriving.
+8. Every eviction, and every moment that a service is below strength, is charged to exactly one
+   origin. So the totals of `--origins` equal the report's, for the whole log and for each service.
+9. A knock-on eviction has the same origin as the eviction that led to it.
 
 ## Other rules
 - A kill's reason is believed, whatever its machine's memory was.
@@ -50,5 +53,13 @@ None.
 - Other evictions are listed by time. Within one instant, those that share a culprit stay together.
 - Time below strength includes first starts, scale-ups and gaps in upgrades. A shortage or a recovery
   that lasts no time neither makes a spell nor splits one.
-- `--follow` and `--tenants-at` print in place of the report, and can't be combined. Both check the
-  whole log first.
+- `--follow`, `--tenants-at` and `--origins` print in place of the report, and can't be combined. Each
+  checks the whole log first, so a bad log exits with 1 even if the name that's asked for isn't in it.
+- `--service` needs `--origins`, and a name that some `scale` has. Otherwise it exits with 2.
+- Origins are listed by their evictions, then their time, and then their wording, byte by byte as
+  names are. Those with the same wording are one row, and one that's charged nothing has no row.
+- An origin's row names five of the services that it hit, by the most time and then by name. One that
+  lost a container but no time is among them.
+- A new container's predecessor is the one that `--follow` shows, even if it died after the eviction.
+  So a spare that only covers, or that has replaced nobody by the log's end, counts as scaling.
+- A `scale_down` kill that leaves a service short opens no vacancy, so that time counts as scaling.
