@@ -59,6 +59,7 @@ pub type Service {
   claim every index in @spares_from..@containers.size { @containers[index].predecessor is none }
   claim @running == @containers.count(container => container.death is none)
   claim @shortages.is_short() == (@running < @wanted)
+  claim @shortages.vacancy == @vacancies.first()
 
 spec fn is_replaceable(container: Container) -> Bool {
   container.death is some(death) and death.reason != :scale_down
@@ -82,7 +83,7 @@ pub fn Service.scale(edit self, replicas: Replicas, at: Moment) {
 
   while @vacancies.size > max(replicas - @running, 0) { @vacancies.pop_back() }
   @wanted = replicas
-  @shortages.record(at, @running < @wanted)
+  @shortages.record(at, @running < @wanted, @vacancies.first())
   while @spare_count > max(@running - @wanted, 0) { _ = @promote_spare() }
 }
 
@@ -97,7 +98,6 @@ pub fn Service.place(edit self, name: Str, machine: Str, at: Moment) -> Size {
   index = @containers.size
   @containers.push(Container { name, machine, placed_at: at })
   @running += 1
-  @shortages.record(at, @running < @wanted)
   if @running > @wanted { @spare_count += 1 } else { @spares_from = @containers.size }
   if @vacancies.first() is some(predecessor) {
     join(edit @containers, predecessor, index)
@@ -106,6 +106,7 @@ pub fn Service.place(edit self, name: Str, machine: Str, at: Moment) -> Size {
     prove every i in 0..@vacancies.size { @vacancies[i] == before[i + 1] }
   }
 
+  @shortages.record(at, @running < @wanted, @vacancies.first())
   index
 }
 
@@ -121,7 +122,6 @@ pub fn Service.kill(edit self, index: Size, death: Death, opened_at: Moment?) {
 
   @containers[index].death = death
   @running -= 1
-  @shortages.record(death.at, @running < @wanted)
   if index >= @spares_from {
     @spare_count -= 1
   } else if @spare_count > 0 {
@@ -134,6 +134,8 @@ pub fn Service.kill(edit self, index: Size, death: Death, opened_at: Moment?) {
   } else if death.reason != :scale_down and @vacancies.size < @wanted - @running {
     @vacancies.push_back(index)
   }
+
+  @shortages.record(death.at, @running < @wanted, @vacancies.first())
 }
 
 // Makes the oldest spare a regular container, and returns its position.

@@ -29,3 +29,28 @@ test "an instant neither makes a spell nor splits one" {
   expect spells(["2 kill a-1 crash", "3 place a-2 m 1", "3 kill a-2 crash", "5 place a-3 m 1"])
     == [(2, 5)]
 }
+
+// Returns each stretch of a service that starts with two containers, as "FROM-TO VACANCY".
+fn stretches_of(lines: [Str]) -> List<Text> {
+  start = "0 limit m 10\n0 scale a 2\n0 place a-1 m 1\n0 place a-2 m 1\n"
+  cluster = logs.replay(start + lines.join("\n") + "\n9 limit m 10")
+  service = cluster.services[0]
+  service.shortages.stretches(cluster.end).map(stretch => {
+    vacancy = stretch.vacancy.map(index => service.containers[index].name) else "none"
+    "{(stretch.from - logs.minute(0)) / 1m}-{(stretch.to - logs.minute(0)) / 1m} {vacancy}"
+  })
+}
+
+test "a spell is split where its oldest open vacancy changes" {
+  lines = ["1 scale a 3", "2 kill a-2 crash", "3 kill a-1 evicted", "5 place a-3 m 1"]
+  expect stretches_of(lines) == ["1-2 none", "2-5 a-2", "5-9 a-1"]
+}
+
+test "a vacancy that's canceled, or filled at once, has no more time" {
+  expect stretches_of(["1 kill a-1 crash", "2 scale a 1", "2 scale a 2"]) == ["1-2 a-1", "2-9 none"]
+  expect stretches_of(["1 kill a-1 crash", "1 kill a-2 crash", "1 place a-3 m 1"]) == ["1-9 a-2"]
+}
+
+test "a container that was scaled down leaves no vacancy, even if its service is then short" {
+  expect stretches_of(["1 kill a-1 scale_down"]) == ["1-9 none"]
+}
