@@ -6,7 +6,7 @@ import ./service { ContainerId }
 // `parent` is the position of the step whose victim's replacement is blamed for this one.
 pub data Step { eviction: Eviction, parent: Size? }
 
-// Evictions that have one origin, in order of time.
+// Evictions that are linked, or that one container caused in one overload, in order of time.
 pub data Group { steps: List<Step> }
 
 pub fn Group.is_cascade(self) -> Bool { @steps.any(step => step.parent is not none) }
@@ -24,7 +24,7 @@ pub fn group_evictions(cluster: Cluster) -> List<Group> {
   claim every group in result { has_sound_links(cluster, group.steps) }
 
   parents = find_parents(cluster)
-  origins = find_origins(cluster.evictions, parents)
+  firsts = find_firsts(cluster.evictions, parents)
   var groups = List<Group>(), positions = List<Position>()
   for index, eviction in cluster.evictions {
     invariant every earlier, position in positions {
@@ -38,7 +38,7 @@ pub fn group_evictions(cluster: Cluster) -> List<Group> {
     }
 
     parent = parents[index].map(earlier => positions[earlier])
-    group = parent?.group else positions.get(origins[index])?.group else groups.size
+    group = parent?.group else positions.get(firsts[index])?.group else groups.size
     if group == groups.size { groups.push(Group { steps: [] }) }
     positions.push(Position { group, step: groups[group].steps.size })
     groups[group].steps.push(Step { eviction, parent: parent?.step })
@@ -61,7 +61,7 @@ spec fn has_sound_links(cluster: Cluster, steps: [Step]) -> Bool {
 
 // Whether the first victim's replacement is blamed for the second eviction: for arriving, or for
 // growth that overloaded the machine within the window of its move.
-spec fn led_to(cluster: Cluster, first: Eviction, second: Eviction) -> Bool {
+pub spec fn led_to(cluster: Cluster, first: Eviction, second: Eviction) -> Bool {
   service = cluster.services.get(first.victim.service) else return false
   successor = service.containers.get(first.victim.index)?.successor else return false
   replacement = service.containers.get(successor) else return false
@@ -75,7 +75,7 @@ spec fn led_to(cluster: Cluster, first: Eviction, second: Eviction) -> Bool {
 }
 
 // Returns, for each eviction, the position of the earlier one that led to it.
-fn find_parents(cluster: Cluster) -> List<Size?> {
+pub fn find_parents(cluster: Cluster) -> List<Size?> {
   claim result.size == cluster.evictions.size and are_parents(cluster, result)
 
   var parents = List<Size?>(), index_by_victim = Map<ContainerId, Size>()
@@ -97,7 +97,7 @@ fn find_parents(cluster: Cluster) -> List<Size?> {
 }
 
 // Whether each link is sound, and none is missing.
-spec fn are_parents(cluster: Cluster, parents: [Size?]) -> Bool {
+pub spec fn are_parents(cluster: Cluster, parents: [Size?]) -> Bool {
   evictions = cluster.evictions
   parents.size <= evictions.size and every index, parent in parents {
     if parent is some(earlier) {
@@ -111,7 +111,7 @@ spec fn are_parents(cluster: Cluster, parents: [Size?]) -> Bool {
 // Returns, for each eviction, the position of the first one in its group. An eviction belongs with
 // its parent, and with the others that one container pushed out in one overload. Those can begin
 // apart, if the replacement started early and the log has the first of them before the parent.
-fn find_origins(evictions: [Eviction], parents: [Size?]) -> List<Size> {
+fn find_firsts(evictions: [Eviction], parents: [Size?]) -> List<Size> {
   var related = graph.UnionFind(), first_by_offense = Map<(ContainerId, Int), Size>()
   for index, eviction in evictions {
     if parents[index] is some(parent) { _ = related.union(parent, index) }
@@ -123,13 +123,18 @@ fn find_origins(evictions: [Eviction], parents: [Size?]) -> List<Size> {
   related.labels(evictions.size)
 }
 
-// Returns the predecessor of the container that's blamed, if the move is what did the harm. A
-// replacement often starts small and fills up, so growth counts too while the move is recent.
+// Returns the predecessor of the container that's blamed, if the move is what did the harm.
 fn displaced(cluster: Cluster, eviction: Eviction) -> ContainerId? {
+  id = try blamed_for_move(cluster, eviction)
+  ContainerId { ..id, index: try cluster.container(id).predecessor }
+}
+
+// Returns the container that's blamed, if its placement is what did the harm. A container often
+// starts small and fills up, so growth counts too while the move is recent.
+pub fn blamed_for_move(cluster: Cluster, eviction: Eviction) -> ContainerId? {
   culprit = try eviction.cause.culprit()
-  container = cluster.container(culprit.id)
-  time_since_move = culprit.overload.since - container.placed_at
+  time_since_move = culprit.overload.since - cluster.container(culprit.id).placed_at
   if eviction.cause is :growth(_) and time_since_move > cluster.window { return none }
 
-  ContainerId { service: culprit.id.service, index: try container.predecessor }
+  culprit.id
 }

@@ -21,7 +21,7 @@ pub type Cluster {
   // Metrics often lag a kill, so a sample with no running container doesn't spoil a log.
   pub readonly stray_samples: List<Source> = [],
   // The time of the earliest placement. All in that instant are the log's opening placements.
-  opened_at: Moment? = none,
+  pub readonly opened_at: Moment? = none,
   service_by_name: Map<Text, Size> = Map(),
   machine_by_name: Map<Text, Size> = Map(),
   running_by_name: Map<Text, Running> = Map(),

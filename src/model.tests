@@ -5,6 +5,7 @@ import ./cascades
 import ./cluster { Cluster }
 import ./logs
 import ./offenders
+import ./origins
 import ./report
 
 pub const services = 3
@@ -512,6 +513,58 @@ test "the repeat offenders and their order match the model's" (seed: u64) {
     by_growth: offender.evicted_by_growth,
     machines: offender.machines(),
   })
+}
+
+// Returns the reason in the log's line that kills this container.
+fn World.reason_for(self, name: Str) -> Text {
+  line = @script.first_where(line => line.contains(" kill {name} ")) else panic("{name} was killed")
+  line.words().list()[3]
+}
+
+fn World.blamed_origin(self, blame: Blame) -> Text {
+  pod = blame.pod
+  age = @pictures[blame.overload].minute - @pictures[pod.born].minute
+  is_new = (blame.is_arrival or age <= @window) and not is_opening(@pictures, pod.born)
+  if not is_new { return "growth of s{pod.service}" }
+
+  joins = takeovers(self, pod.service).joins.keys()
+  join =
+    joins.first_where(pair => pair.ends_with(">{pod.name}")) else return "scaling of s{pod.service}"
+  match @reason_for(join.cut('>').0) {
+    "upgrade" => "upgrades of s{pod.service}"
+    "crash" => "crashes of s{pod.service}"
+    else => "early replacements of s{pod.service}"
+  }
+}
+
+// Returns each eviction's origin, and whether it's a knock-on.
+fn World.origins(self) -> List<(Text, Bool)> {
+  parents = @parents()
+  List.filled_by(@evictions.size, index => {
+    var root = index
+    while parents[root] is some(parent) { root = parent }
+    machine = @evictions[root].victim.machine
+    origin: Text = match @evictions[root].why {
+      :blamed(blame) => @blamed_origin(blame)
+      :limit(_) => "lowered limit on m{machine}"
+      :shared(_, _, _, _) => "crowding on m{machine}"
+      :unknown => "unknown"
+    }
+
+    (origin, root != index)
+  })
+}
+
+test "each eviction's origin matches the model's" (seed: u64) {
+  world = random_world(seed)
+  found = origins.trace_evictions(world.replay())
+  expect world.origins() == found.map(traced => (traced.origin.wording(), traced.is_knock_on))
+}
+
+test "the random logs have every kind of origin" {
+  found = List.filled_by(60, seed => random_world(u64(seed)).origins()).flat_map(list => list)
+  kinds = ["upgrades", "crashes", "early", "scaling", "growth", "lowered", "crowding", "unknown"]
+  expect kinds.all(kind => found.count(((origin, _)) => origin.starts_with(kind)) >= 5)
 }
 
 test "the random logs have every kind of cause, and cascades" {

@@ -1,0 +1,77 @@
+// Traces each eviction back to where it began.
+import ./cascades
+import ./cluster { Cluster, Eviction }
+import ./service { ContainerId }
+
+pub type Origin =
+  | upgrades(service: Text)
+  | crashes(service: Text)
+  | early_replacements(service: Text)
+  | scaling(service: Text)
+  | growth(service: Text)
+  | lowered_limit(machine: Text)
+  | crowding(machine: Text)
+  | unknown
+
+// No two origins have the same wording.
+pub fn Origin.wording(self) -> Text {
+  match self {
+    :upgrades(service) => "upgrades of {service}"
+    :crashes(service) => "crashes of {service}"
+    :early_replacements(service) => "early replacements of {service}"
+    :scaling(service) => "scaling of {service}"
+    :growth(service) => "growth of {service}"
+    :lowered_limit(machine) => "lowered limit on {machine}"
+    :crowding(machine) => "crowding on {machine}"
+    :unknown => "unknown"
+  }
+}
+
+pub data Traced { origin: Origin, is_knock_on: Bool }
+
+// Returns the origin of each eviction, in the order of the log.
+pub fn trace_evictions(cluster: Cluster) -> List<Traced> {
+  claim result.size == cluster.evictions.size
+
+  var traced = List<Traced>()
+  for index, parent in cascades.find_parents(cluster) {
+    origin = if parent is some(earlier) {
+      traced[earlier].origin
+    } else {
+      own_origin(cluster, cluster.evictions[index])
+    }
+
+    traced.push(Traced { origin, is_knock_on: parent is not none })
+  }
+
+  traced
+}
+
+// Returns the origin of an eviction that no other led to.
+fn own_origin(cluster: Cluster, eviction: Eviction) -> Origin {
+  if cascades.blamed_for_move(cluster, eviction) is some(id)
+      and cluster.container(id).placed_at != cluster.opened_at {
+    return why_started(cluster, id)
+  }
+
+  machine = cluster.container(eviction.victim).machine
+  match eviction.cause {
+    :arrival(_) => panic("a container that's blamed for arriving is new")
+    :growth(culprit) => :growth(cluster.services[culprit.id.service].name)
+    :limit_cut(_) => :lowered_limit(machine)
+    :shared(_, _, _, _) => :crowding(machine)
+    :within_limit => :unknown
+  }
+}
+
+// If the predecessor was evicted, that wasn't earlier in the log, or this would be a knock-on.
+fn why_started(cluster: Cluster, id: ContainerId) -> Origin {
+  service = cluster.services[id.service]
+  predecessor = service.containers[id.index].predecessor else return :scaling(service.name)
+  match service.containers[predecessor].death?.reason {
+    :upgrade => :upgrades(service.name)
+    :crash => :crashes(service.name)
+    :evicted => :early_replacements(service.name)
+    :scale_down | none => panic("only a container that's dead, and wasn't scaled down, is replaced")
+  }
+}
