@@ -1,4 +1,4 @@
-// Traces each eviction back to where it began.
+// Traces evictions, and time below strength, back to where they began.
 import ./cascades
 import ./cluster { Cluster, Eviction }
 import ./service { ContainerId }
@@ -73,5 +73,23 @@ fn why_started(cluster: Cluster, id: ContainerId) -> Origin {
     :crash => :crashes(service.name)
     :evicted => :early_replacements(service.name)
     :scale_down | none => panic("only a container that's dead, and wasn't scaled down, is replaced")
+  }
+}
+
+// Returns the origin of a time below strength in which `vacancy` was the service's oldest.
+pub fn shortage_origin(
+  cluster: Cluster,
+  service: Size,
+  vacancy: Size?,
+  origin_by_victim: Map<ContainerId, Origin>,
+) -> Origin {
+  name = cluster.services[service].name
+  index = vacancy else return :scaling(name)
+  id = ContainerId { service, index }
+  match cluster.container(id).death?.reason {
+    :upgrade => :upgrades(name)
+    :crash => :crashes(name)
+    :evicted => origin_by_victim[id]
+    :scale_down | none => panic("only a death that wasn't a scaling down leaves a vacancy")
   }
 }
