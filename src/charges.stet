@@ -10,7 +10,7 @@ pub data Cost {
   micros: i128 = 0,
 }
 
-pub fn Cost.add(edit self, other: Cost) {
+fn Cost.add(edit self, other: Cost) {
   @evictions += other.evictions
   @knock_ons += other.knock_ons
   @micros += other.micros
@@ -40,6 +40,12 @@ pub fn rank_origins(cluster: Cluster) -> List<Account> {
     account => (-account.cost.evictions, -account.cost.micros, account.origin.wording())
   )
   accounts
+}
+
+pub fn total(accounts: [Account]) -> Cost {
+  var sum = Cost {}
+  for account in accounts { sum.add(account.cost) }
+  sum
 }
 
 fn all_charges(cluster: Cluster) -> List<Charge> {

@@ -15,7 +15,11 @@ data Options {
   window: Window = 1h,          // how far back growth is measured
   tenants_at: time.Timestamp?,  // list each machine's tenants at this time
   follow: Text?,                // list a container's predecessors and replacements
-} where tenants_at is none or follow is none, "give only one of --tenants-at and --follow"
+  origins: Bool,                // rank where the evictions and the time below strength began
+}
+  where tenants_at is none or follow is none, "give only one of --tenants-at and --follow",
+    not origins or (tenants_at is none and follow is none),
+    "--origins can't be combined with --tenants-at or --follow"
 
 Options is cli.Cli {
   files as "FILE", tenants_at as "--tenants-at TIME", follow as "--follow CONTAINER"
@@ -93,6 +97,8 @@ fn run(options: Options) -> Text {
     count = entries.partition_point(entry => entry.event.at() <= at.moment())
     return report.tenants(cluster.replay(entries[..count], options.window))
   }
+
+  if options.origins { return report.origins(history) }
 
   report.overview(history)
 }

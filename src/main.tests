@@ -107,7 +107,7 @@ test "--window sets how far back growth is measured, which is otherwise an hour"
 
 test "a bad line spoils every kind of output, even if it's after the time that was asked for"
     with scenarios {
-  options = each("", " --tenants-at 2027-01-08T10:05:00Z", " --follow api-1")
+  options = each("", " --tenants-at 2027-01-08T10:05:00Z", " --follow api-1", " --origins")
   (last_line, problem) = each(
     (logs.json_lines("9 kill api-1 crash"), "container api-1 isn't running"),
     (logs.json_lines("9 place api-2 n 1"), "container api-2 is already running"),
@@ -168,5 +168,28 @@ test "the opening placements are the earliest, whichever files they're in" with 
     write_file("c", logs.json_lines("1 place a-2 m 5"))
     expect run_command(each("a b c", "c b a")).stdout
       .contains("when the log began; arrivals added 1 B and growth added 0 B\n")
+  })
+}
+
+test "--origins can't be combined with another kind of output" with scenarios {
+  with_tool(() => {
+    other = each("--follow api-1", "--tenants-at 2027-01-08T10:05:00Z")
+    result = run_command("--origins {other}", input: logs.json_lines(two_machines))
+    expect result.exit_code == 2 and result.stdout == ""
+    expect result.stderr.contains("--origins can't be combined with --tenants-at or --follow")
+  })
+}
+
+test "--origins adds up time exactly, though it's more than a Duration or an Int holds"
+    with scenarios {
+  // Each of the 40 services is short for 9,000 years, which is 78,892,392 hours.
+  scales = List.filled_by(40, n => "0 scale s{n} 1").join("\n")
+  log = logs.json_lines(scales + "\n1 limit m 1")
+    .replace("{logs.minute(0)}", "0000-01-01T00:00:00Z")
+    .replace("{logs.minute(1)}", "9000-01-01T00:00:01Z")
+  with_tool(() => {
+    lines = run_command("--origins", input: log).stdout.lines().map(line => "{line}")
+    expect lines[1].contains(" 78892392h0m1s ")
+    expect lines[41].ends_with(" {78_892_392 * 40}h0m40s")
   })
 }

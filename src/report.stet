@@ -4,13 +4,14 @@ import time
 import unicode
 import ./blame { Culprit }
 import ./cascades { Group, Step }
+import ./charges { Cost }
 import ./cluster { Cluster, Eviction }
 import ./events { Reason }
 import ./offenders
 import ./service { Container, ContainerId, Service }
 import ./shortages
 
-const max_machines_named = 5
+const max_names_listed = 5
 
 pub fn overview(cluster: Cluster) -> Text {
   groups = cascades.group_evictions(cluster)
@@ -161,9 +162,9 @@ fn offender_table(cluster: Cluster) -> Text {
   unicode.format_table(rows, [:left, :left, :right, :right, :right, :right])
 }
 
-fn short_list(machines: [Text]) -> Text {
-  named = machines.first_items(max_machines_named).join(", ")
-  rest = machines.size - max_machines_named
+fn short_list(names: [Text]) -> Text {
+  named = names.first_items(max_names_listed).join(", ")
+  rest = names.size - max_names_listed
   if rest > 0 { "{named} and {rest} more" } else { named }
 }
 
@@ -207,6 +208,29 @@ fn strength_table(cluster: Cluster) -> Text {
   }
 
   unicode.format_table(rows, [:left, :left, :right, :right, :right])
+}
+
+// Ranks the origins of the churn, with what each one cost whom.
+pub fn origins(cluster: Cluster) -> Text {
+  accounts = charges.rank_origins(cluster)
+  if accounts.is_empty() { return "None.\n" }
+
+  var rows: List<List<Text>> = [
+    ["origin", "evictions", "knock-on", "below strength", "first", "services hit"],
+  ]
+  for account in accounts {
+    var row = cost_row(account.origin.wording(), account.cost)
+    row.push(instant(account.first))
+    row.push(short_list(account.services_hit(cluster)))
+    rows.push(row)
+  }
+
+  rows.push(cost_row("total", charges.total(accounts)))
+  unicode.format_table(rows, [:left, :right, :right, :right])
+}
+
+fn cost_row(title: Str, cost: Cost) -> List<Text> {
+  [title, "{cost.evictions}", "{cost.knock_ons}", long_span(cost.micros)]
 }
 
 // Lists each machine's tenants, largest first.
@@ -281,3 +305,10 @@ fn instant(at: Moment) -> Text {
 }
 
 fn span(duration: Duration) -> Text { time.format_duration(duration) }
+
+// Like `span`, for a sum that may be too long for a Duration.
+fn long_span(micros: i128) -> Text {
+  hours = micros / 1h.micros()
+  rest = 1us * Int(micros % 1h.micros())
+  if hours == 0 { span(rest) } else { "{hours}h{span(1h + rest).trim_prefix("1h")}" }
+}

@@ -183,3 +183,8 @@ test "an evicted spare is neither replaced nor covered" {
   expect overview_of(["1 place a-2 m 1", "1 place a-3 n 1", "2 kill a-2 evicted"])
     .ends_with("    not replaced\n")
 }
+
+test "a sum of times is worded as any other time is" (micros: Size) {
+  length = 1us * each(micros, micros % 10_000_000_000, 0, 3_599_999_999, 3_600_000_001)
+  expect long_span(length.micros()) == span(length)
+}
