@@ -33,9 +33,12 @@ pub fn Account.services_hit(self, cluster: Cluster) -> List<Text> {
   hits.sorted().map(((_, name)) => name)
 }
 
-// Returns the account of each origin that's charged anything, worst first.
-pub fn rank_origins(cluster: Cluster) -> List<Account> {
-  var accounts = add_up(all_charges(cluster))
+// Returns the account of each origin that's charged anything, worst first. If `only` is a
+// service's position, it counts just what hit that service.
+pub fn rank_origins(cluster: Cluster, only: Size?) -> List<Account> {
+  var charges = all_charges(cluster)
+  charges.retain(charge => only is none or only == charge.service)
+  var accounts = add_up(charges)
   accounts.sort_by(
     account => (-account.cost.evictions, -account.cost.micros, account.origin.wording())
   )

@@ -13,7 +13,7 @@ const start = """
 // Returns each account as "ORIGIN: EVICTIONS, MINUTES from MINUTE, SERVICES". The log ends at 9.
 fn accounts_after(lines: [Str]) -> List<Text> {
   cluster = logs.replay(start + lines.join("\n") + "\n9 limit m 10")
-  rank_origins(cluster).map(account => {
+  rank_origins(cluster, none).map(account => {
     "{account.origin.wording()}: {account.cost.evictions}, {account.cost.micros / 60_000_000}m"
       + " from {(account.first - logs.minute(0)) / 1m}, {account.services_hit(cluster).join(" ")}"
   })

@@ -143,6 +143,9 @@ pub fn Cluster.container(self, id: ContainerId) -> read Container {
   @services[id.service].containers[id.index]
 }
 
+// Returns the position of the service with this name, if a `scale` has named it.
+pub fn Cluster.find_service(self, name: Str) -> Size? { @service_by_name.get(name) }
+
 fn Cluster.apply(edit self, event: Event, source: Source) {
   // Upgrades and scaling down never count as evictions, and nor does any other kind of event.
   claim if not is_eviction(event) { @evictions == old @evictions }

@@ -493,3 +493,26 @@ test "an origin's row names five of the services that it hit" with scenarios {
     """
   expect_result("--origins", log, CommandResult { stdout })
 }
+
+test "--service counts one service, whose origins are traced through the others" with scenarios {
+  stdout = """
+    origin             evictions  knock-on  below strength  first                 services hit
+    growth of indexer          1         1             25s  2027-01-08T12:11:05Z  api
+    crashes of api             0         0             30s  2027-01-08T12:40:00Z  api
+    total                      1         1             55s
+
+    """
+  expect_result("--origins --service api", leaking_indexer, CommandResult { stdout })
+}
+
+test "--service has no rows for a service that lost nothing" with scenarios {
+  expect_result("--origins --service mailer", leaking_indexer, CommandResult { stdout: "None.\n" })
+}
+
+test "--service refuses a name that no scale has" with scenarios {
+  stderr = "hog: no service is named api-1\n"
+  expect_result("--origins --service api-1", leaking_indexer, CommandResult {
+    exit_code: 2,
+    stderr,
+  })
+}

@@ -16,16 +16,22 @@ data Options {
   tenants_at: time.Timestamp?,  // list each machine's tenants at this time
   follow: Text?,                // list a container's predecessors and replacements
   origins: Bool,                // rank where the evictions and the time below strength began
+  service: Text?,               // with --origins, count only what this service lost
 }
   where tenants_at is none or follow is none, "give only one of --tenants-at and --follow",
     not origins or (tenants_at is none and follow is none),
-    "--origins can't be combined with --tenants-at or --follow"
+    "--origins can't be combined with --tenants-at or --follow",
+    origins or service is none, "--service needs --origins"
 
 Options is cli.Cli {
-  files as "FILE", tenants_at as "--tenants-at TIME", follow as "--follow CONTAINER"
+  files as "FILE",
+  tenants_at as "--tenants-at TIME",
+  follow as "--follow CONTAINER",
+  service as "--service NAME"
 }
 
 data NoSuchContainer { name: Text }
+data NoSuchService { name: Text }
 
 fn read_file(path: Path?, file: Int, edit entries: List<Entry>) {
   claim if succeeds {
@@ -98,7 +104,11 @@ fn run(options: Options) -> Text {
     return report.tenants(cluster.replay(entries[..count], options.window))
   }
 
-  if options.origins { return report.origins(history) }
+  if options.origins {
+    name = options.service else return report.origins(history, none)
+    service = history.find_service(name) else fail NoSuchService { name }
+    return report.origins(history, service)
+  }
 
   report.overview(history)
 }
@@ -111,6 +121,7 @@ fn main() -> u8 {
     return match e {
       BadLine(bad) => report_error(1, "{location(options.files, bad.source)}: {bad.problem}")
       NoSuchContainer(missing) => report_error(2, "no container is named {missing.name}")
+      NoSuchService(missing) => report_error(2, "no service is named {missing.name}")
       io.Error(unreadable) => report_error(2, "{unreadable}")
     }
   }

@@ -107,7 +107,14 @@ test "--window sets how far back growth is measured, which is otherwise an hour"
 
 test "a bad line spoils every kind of output, even if it's after the time that was asked for"
     with scenarios {
-  options = each("", " --tenants-at 2027-01-08T10:05:00Z", " --follow api-1", " --origins")
+  options = each(
+    "",
+    " --tenants-at 2027-01-08T10:05:00Z",
+    " --follow api-1",
+    " --origins",
+    " --origins --service api",
+    " --origins --service unheard-of",
+  )
   (last_line, problem) = each(
     (logs.json_lines("9 kill api-1 crash"), "container api-1 isn't running"),
     (logs.json_lines("9 place api-2 n 1"), "container api-2 is already running"),
@@ -191,5 +198,29 @@ test "--origins adds up time exactly, though it's more than a Duration or an Int
     lines = run_command("--origins", input: log).stdout.lines().map(line => "{line}")
     expect lines[1].contains(" 78892392h0m1s ")
     expect lines[41].ends_with(" {78_892_392 * 40}h0m40s")
+  })
+}
+
+test "--service needs --origins" with scenarios {
+  with_tool(() => {
+    other = each("", " --follow api-1", " --tenants-at 2027-01-08T10:05:00Z")
+    result = run_command("--service api{other}", input: logs.json_lines(two_machines))
+    expect result.exit_code == 2 and result.stdout == ""
+    expect result.stderr.contains("--service needs --origins")
+  })
+}
+
+test "--service takes a service that never ran, and skipped samples are treated as for the report"
+    with scenarios {
+  with_tool(() => {
+    log = logs.json_lines(two_machines + "\n6 scale db 1\n7 sample api-1 1Gi")
+    stdout = """
+      origin         evictions  knock-on  below strength  first                 services hit
+      scaling of db          0         0            1m0s  2027-01-08T10:06:00Z  db
+      total                  0         0            1m0s
+
+      """
+    stderr = "hog: skipped 1 sample whose container wasn't running, from -:8\n"
+    expect run_command("--origins --service db", input: log) == CommandResult { stdout, stderr }
   })
 }

@@ -210,9 +210,9 @@ fn strength_table(cluster: Cluster) -> Text {
   unicode.format_table(rows, [:left, :left, :right, :right, :right])
 }
 
-// Ranks the origins of the churn, with what each one cost whom.
-pub fn origins(cluster: Cluster) -> Text {
-  accounts = charges.rank_origins(cluster)
+// Ranks the origins of the churn, with what each one cost whom, or what it cost `only` one service.
+pub fn origins(cluster: Cluster, only: Size?) -> Text {
+  accounts = charges.rank_origins(cluster, only)
   if accounts.is_empty() { return "None.\n" }
 
   var rows: List<List<Text>> = [
