@@ -1,6 +1,7 @@
 // Checks the rules on random logs, against a slow model that keeps a full picture of the cluster
 // after every event. The model calls none of the program's code.
 import random
+import time
 import ./cascades
 import ./cluster { Cluster }
 import ./logs
@@ -271,7 +272,11 @@ test "time below strength matches a count of the minutes" (seed: u64) {
 }
 
 // Each is "dead>taker". A cover is a spare that took a place without counting as a replacement.
-pub data Takeovers { joins: Set<Text> = Set(), covers: Set<Text> = Set() }
+pub data Takeovers {
+  joins: Set<Text> = Set(),
+  covers: Set<Text> = Set(),
+  oldest_waiting: List<(Int, Text?)> = [],  // The minute, and the oldest vacancy after each event.
+}
 
 pub fn takeovers(world: World, service: Int) -> Takeovers {
   var found = Takeovers {}, waiting = List<Text>(), spares = List<Pod>()
@@ -304,6 +309,7 @@ pub fn takeovers(world: World, service: Int) -> Takeovers {
 
     waiting.truncate(max(-surplus, 0))
     spares = copy spares.last_items(max(surplus, 0))
+    found.oldest_waiting.push((now.minute, waiting.first()))
   }
 
   found
@@ -553,6 +559,76 @@ fn World.origins(self) -> List<(Text, Bool)> {
 
     (origin, root != index)
   })
+}
+
+// An eviction, or else one minute below strength.
+pub data Loss { origin: Text, service: Int, minute: Int, is_eviction: Bool, is_knock_on: Bool }
+
+pub fn World.losses(self) -> List<Loss> {
+  traced = @origins()
+  var losses = List<Loss>()
+  for index, ouster in @evictions {
+    (origin, is_knock_on) = traced[index]
+    service = ouster.victim.service
+    losses.push(Loss { origin, service, minute: ouster.minute, is_eviction: true, is_knock_on })
+  }
+
+  for service in 0..services {
+    oldest_waiting = takeovers(self, service).oldest_waiting
+    for minute in 0..minutes {
+      if not @after(minute).is_short(service) { continue }
+      var origin = "scaling of s{service}"
+      if oldest_waiting.last_where(((since, _)) => since <= minute) is some((_, some(dead))) {
+        origin = match @reason_for(dead) {
+          "upgrade" => "upgrades of s{service}"
+          "crash" => "crashes of s{service}"
+          else => traced[
+            @evictions.find_where(ouster => ouster.victim.name == dead)
+              else panic("{dead} was evicted")
+          ].0
+        }
+      }
+
+      losses.push(Loss { origin, service, minute, is_eviction: false, is_knock_on: false })
+    }
+  }
+
+  losses
+}
+
+// This reads only the two outputs, so it holds whatever the rules for origins are.
+test "the origins' rows add up to the report's evictions and time below strength" (seed: u64) {
+  found = random_world(seed).replay()
+  overview = report.overview(found)
+  strengths = overview.cut_text("TIME BELOW STRENGTH\n").1 else panic("the report has that section")
+  var evictions = 0, below = 0s
+  for row in strengths.lines()[1..=services] {
+    [name, total, ..] = row.words().list() else panic("a service has a total")
+    own = (overview.count("({name}) evicted from"), duration(total))
+    expect sum_of_rows(report.origins(found, found.find_service(name))) == own
+    evictions += own.0
+    below += own.1
+  }
+
+  expect sum_of_rows(report.origins(found, none)) == (evictions, below)
+}
+
+fn duration(text: Str) -> Duration { time.parse_duration(text) else panic("{text} is a duration") }
+
+// Adds up the evictions and the time in a table of origins, and checks its last row against them.
+fn sum_of_rows(text: Str) -> (Int, Duration) {
+  var sum = (0, 0s)
+  for line in text.lines()[1..] {
+    cells = line.split_text("  ").map(cell => cell.trim()).filter(cell => not cell.is_empty())
+    amounts = (cells[1].to_int() else panic("{cells[1]} is a count"), duration(cells[3]))
+    if cells[0] == "total" {
+      expect amounts == sum
+    } else {
+      sum = (sum.0 + amounts.0, sum.1 + amounts.1)
+    }
+  }
+
+  sum
 }
 
 test "each eviction's origin matches the model's" (seed: u64) {

@@ -5,7 +5,7 @@ import unicode
 import server/scenarios { CommandResult, run_command }
 import ./logs
 import ./main
-import ./model { Blame, Link, Ouster, Pod, World, minutes, random_world, services }
+import ./model { Blame, Link, Loss, Ouster, Pod, World, minutes, random_world, services }
 
 // Runs the tool on the log, with the instants shuffled and each one's settings put last.
 fn expect_output(world: World, options: Str, expected: Str) {
@@ -279,6 +279,56 @@ test "--follow matches the model's chain" (seed: u64) with scenarios {
   }
 
   expect_output(world, "--follow {lives[chosen].pod.name}", unicode.format_table(rows, []))
+}
+
+fn minutes_lost(losses: [Loss]) -> Int { losses.count(loss => not loss.is_eviction) }
+
+fn amounts(world: World, title: Str, losses: [Loss]) -> List<Text> {
+  [
+    title,
+    "{losses.count(loss => loss.is_eviction)}",
+    "{losses.count(loss => loss.is_knock_on)}",
+    span(world, minutes_lost(losses)),
+  ]
+}
+
+fn origins_text(world: World, losses: [Loss]) -> Text {
+  if losses.is_empty() { return "None.\n" }
+
+  var rows: List<List<Text>> = [
+    ["origin", "evictions", "knock-on", "below strength", "first", "services hit"],
+  ]
+  worst_first = Set.of(losses.map(loss => loss.origin))
+    .keys()
+    .sorted()
+    .map(origin => losses.filter(loss => loss.origin == origin))
+    .sorted_by(own => (-own.count(loss => loss.is_eviction), -minutes_lost(own)))
+  for own in worst_first {
+    first = own.map(loss => loss.minute).min() else panic("an origin has a loss")
+    hit = Set.of(own.map(loss => loss.service))
+      .keys()
+      .sorted()
+      .sorted_by(service => -minutes_lost(own.filter(loss => loss.service == service)))
+    var row = amounts(world, own[0].origin, own)
+    row.push(instant(world, first))
+    row.push(hit.map(service => "s{service}").join(", "))
+    rows.push(row)
+  }
+
+  rows.push(amounts(world, "total", losses))
+  unicode.format_table(rows, [:left, :right, :right, :right])
+}
+
+test "--origins matches the model's" (seed: u64) with scenarios {
+  world = random_world(seed)
+  expect_output(world, "--origins", origins_text(world, world.losses()))
+}
+
+test "--origins for one service matches the model's" (seed: u64) with scenarios {
+  world = random_world(seed)
+  service = Int(seed % u64(services))
+  own = world.losses().filter(loss => loss.service == service)
+  expect_output(world, "--origins --service s{service}", origins_text(world, own))
 }
 
 test "any placement or kill that's logged twice is refused at its second line" (seed: u64)

@@ -3,6 +3,7 @@
 import datetime
 import os
 import random
+import re
 import subprocess
 import sys
 
@@ -60,3 +61,13 @@ assert f"Cascade 1: {HOPS} evictions on {MACHINES} machines" in report
 assert report.count("moved there by step") == HOPS - 1
 assert len(run("--follow", "hog-7").splitlines()) == 1 + HOPS
 assert len(run("--tenants-at", "2027-01-02T00:00:00Z").splitlines()) == MACHINES + residents + 1
+
+# The first hog is an opening placement, so the cascade begins with its machine's crowding.
+origins = run("--origins")
+_, row, total = origins.splitlines()
+below = re.search(r"^  hog +(\S+)", report.split("TIME BELOW STRENGTH")[1], re.M)[1]
+amounts = [str(HOPS), str(HOPS - 1), below]
+assert row.split() == ["crowding", "on", "m0", *amounts, "2027-01-01T00:00:09Z", "hog"], row
+assert total.split() == ["total", *amounts], total
+assert run("--origins", "--service", "hog") == origins
+assert run("--origins", "--service", "web") == "None.\n"
