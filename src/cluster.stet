@@ -75,6 +75,10 @@ pub type Cluster {
     has_victim(@services, eviction, @facts.evicted[index])
   }
   claim every index, eviction in @evictions { has_load(eviction, @facts.evicted[index]) }
+  // Nobody is evicted twice.
+  claim every index, eviction in @evictions {
+    every earlier in 0..index { @evictions[earlier].victim != eviction.victim }
+  }
   // An arrival is blamed only if the machine would have been within its limit without it.
   claim every eviction in @evictions {
     if eviction.cause is :arrival(culprit) {
@@ -144,7 +148,11 @@ pub fn Cluster.container(self, id: ContainerId) -> read Container {
 }
 
 // Returns the position of the service with this name, if a `scale` has named it.
-pub fn Cluster.find_service(self, name: Str) -> Size? { @service_by_name.get(name) }
+pub fn Cluster.find_service(self, name: Str) -> Size? {
+  claim result == @services.find_where(service => service.name == name)
+
+  @service_by_name.get(name)
+}
 
 fn Cluster.apply(edit self, event: Event, source: Source) {
   // Upgrades and scaling down never count as evictions, and nor does any other kind of event.

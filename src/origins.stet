@@ -1,5 +1,5 @@
 // Traces evictions, and time below strength, back to where they began.
-import ./cascades
+import ./cascades { led_to }
 import ./cluster { Cluster, Eviction }
 import ./service { ContainerId }
 
@@ -33,8 +33,13 @@ pub data Traced { origin: Origin, is_knock_on: Bool }
 pub fn trace_evictions(cluster: Cluster) -> List<Traced> {
   claim result.size == cluster.evictions.size
 
+  // An eviction is a knock-on exactly if an earlier one led to it, and then has that one's origin.
+  claim follows_links(cluster, result)
+
   var traced = List<Traced>()
   for index, parent in cascades.find_parents(cluster) {
+    invariant traced.size == index and follows_links(cluster, traced)
+
     origin = if parent is some(earlier) {
       traced[earlier].origin
     } else {
@@ -45,6 +50,19 @@ pub fn trace_evictions(cluster: Cluster) -> List<Traced> {
   }
 
   traced
+}
+
+spec fn follows_links(cluster: Cluster, traced: [Traced]) -> Bool {
+  evictions = cluster.evictions
+  traced.size <= evictions.size and every index, later in traced {
+    later.is_knock_on
+        == (any earlier in 0..index { led_to(cluster, evictions[earlier], evictions[index]) })
+      and every earlier in 0..index {
+        if led_to(cluster, evictions[earlier], evictions[index]) {
+          later.origin == traced[earlier].origin
+        }
+      }
+  }
 }
 
 // Returns the origin of an eviction that no other led to.

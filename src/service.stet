@@ -122,6 +122,7 @@ pub fn Service.kill(edit self, index: Size, death: Death, opened_at: Moment?) {
 
   @containers[index].death = death
   @running -= 1
+  @shortages.record(death.at, @running < @wanted, @vacancies.first())
   if index >= @spares_from {
     @spare_count -= 1
   } else if @spare_count > 0 {
@@ -133,9 +134,8 @@ pub fn Service.kill(edit self, index: Size, death: Death, opened_at: Moment?) {
     }
   } else if death.reason != :scale_down and @vacancies.size < @wanted - @running {
     @vacancies.push_back(index)
+    @shortages.record(death.at, true, @vacancies.first())
   }
-
-  @shortages.record(death.at, @running < @wanted, @vacancies.first())
 }
 
 // Makes the oldest spare a regular container, and returns its position.

@@ -75,7 +75,11 @@ pub fn Shortages.spells(self, end: Moment) -> List<Spell> {
   claim if @began_by(end) { micros_in(result) == @micros_until(end) }
 
   var spells = List<Spell>()
-  for stretch in @stretches(end) {
+  stretches = @stretches(end)
+  for at, stretch in stretches {
+    invariant every spell in spells { spell.from < spell.to }
+    invariant micros_in(spells) == micros_in_stretches(stretches[..at])
+
     if edit spells.last() is some(last) and last.to == stretch.from {
       last.to = stretch.to
     } else {
