@@ -86,6 +86,15 @@ fn run(options: Options) -> Text {
     }
   }
 
+  // So are the origins.
+  claim before report.origins(shown, _) {
+    any read_logs(_) returned log {
+      any cluster.replay(replayed, window) returned history {
+        replayed == log and window == options.window and identical(history, shown)
+      }
+    }
+  }
+
   entries = read_logs(options.files)
   history = cluster.replay(entries, options.window)
   if history.stray_samples.first() is some(first) {
