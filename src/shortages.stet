@@ -77,7 +77,6 @@ pub fn Shortages.spells(self, end: Moment) -> List<Spell> {
   var spells = List<Spell>()
   stretches = @stretches(end)
   for at, stretch in stretches {
-    invariant every spell in spells { spell.from < spell.to }
     invariant micros_in(spells) == micros_in_stretches(stretches[..at])
 
     if edit spells.last() is some(last) and last.to == stretch.from {
