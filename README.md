@@ -38,8 +38,17 @@ OTHER EVICTIONS
 None.
 ```
 
+To see what to fix first, and what it cost whom, `--origins` ranks where the churn began:
+
+```text
+origin             evictions  knock-on  below strength  first                 services hit
+growth of indexer          3         2           2m55s  2027-01-08T10:00:20Z  cache, indexer, api
+total                      3         2           2m55s
+```
+
 To look closer:
 
+    out/hog demo/churn.jsonl --origins --service api            # who hurt this service
     out/hog demo/churn.jsonl --follow indexer-2                 # its predecessors and replacements
     out/hog demo/churn.jsonl --tenants-at 2027-01-08T10:11:00Z  # what each machine held
     out/hog demo/churn.jsonl --window 5m                        # look at less growth than an hour's
@@ -101,12 +110,32 @@ second: for arriving, or for growth that overloaded the machine within `--window
 **Time below strength** is the time that a service ran fewer containers than its last `scale` asked
 for, up to the log's last event.
 
+**Origins.** An eviction's origin is the first of these that applies. S is the blamed container's
+service, and M the victim's machine.
+
+1. If another eviction led to it, it's a knock-on, and has that one's origin.
+2. If a new container is blamed, the origin is why that was started: `upgrades of S` or `crashes of S`
+   if its predecessor was upgraded or crashed, `early replacements of S` if that was evicted but not
+   earlier in the log, and `scaling of S` if it has none. A container is new if it's blamed for
+   arriving, or for growth that overloaded the machine within `--window` of its placement. An opening
+   placement never is.
+3. Any other container's growth is `growth of S`.
+4. Otherwise it's `lowered limit on M`, `crowding on M` for "no one container", or `unknown`.
+
+Each moment that a service is below strength is charged once, by its oldest open vacancy. An
+eviction's vacancy charges that eviction's origin, and an upgrade's or a crash's charges the upgrades
+or crashes of that service. With no vacancy open, it's that service's scaling.
+
+A row's `evictions` include its knock-ons, its time is added up over the services, and `first` is the
+earliest eviction or moment that's charged to it. `--service` counts only one service's evictions and
+time, but still traces their origins through the whole log.
+
 ## What's proved, and what's tested
 
 The proofs begin once the lines have been read as events, and end before the findings are put into
 words. They compare a replay with src/facts.stet, which says in the plainest way what a log means.
-They cover the runs that finish, and don't rule out a crash. That the report prints what the replay
-found is only tested.
+They cover the runs that finish, and don't rule out a crash. That the report and `--origins` print
+what was found is only tested.
 
 **Proved, for every log:**
 
@@ -127,11 +156,17 @@ found is only tested.
 - A service's total time below strength is exactly the time that the log has it running fewer
   containers than it wanted, up to the last event, even if that's a skipped sample. Its number of
   spells, and the longest, are only tested.
+- An eviction is traced as a knock-on exactly when an earlier one led to it, and then it has that
+  one's origin. Which origin any other eviction has is only tested.
+- The origins' evictions add up to the log's, and their time to the services' time below strength.
+  The same holds when one service is counted, and the total is the sum of the rows. That each eviction
+  and each moment lands in the right origin's row is only tested. So are a row's count of knock-ons,
+  its `first` and its services, and that the service that's counted is the one that `--service` names.
 - The events are replayed in order of time. They're refused exactly when one contradicts those before
   it, or gives a machine more memory than can be counted, and the error is about the first that does.
-  The report, `--follow` and `--tenants-at` print only if no line failed to parse and the replay
-  succeeded. Every event that's parsed reaches the replay, once, and the report is made from that
-  replay. That each line of each file is handed to the parser is only tested.
+  The report, `--origins`, `--follow` and `--tenants-at` print only if no line failed to parse and the
+  replay succeeded. Every event that's parsed reaches the replay, once, and the report and the origins
+  are made from that replay. That each line of each file is handed to the parser is only tested.
 
 **Only tested:** reading the lines and their numbers, the order within one instant, when an overload
 begins and ends, the memory that a container arrived with, the causes other than an arrival, repeat
@@ -140,6 +175,7 @@ that's printed, and the exit codes.
 
 Besides examples, the tests give the command shuffled random logs, under several windows, and compare
 its whole output with a slow model's (src/model.tests, src/printed.tests). That covers the report,
-`--follow` and `--tenants-at`. They also repeat a random placement or kill, and end a log with a skipped
+`--origins` with and without `--service`, `--follow` and `--tenants-at`. They also add up the printed
+origins against the printed report, repeat a random placement or kill, and end a log with a skipped
 sample. Those logs are small and never use a name twice, so other bad lines, other skipped samples and
 reused names have only examples. A script runs a million events through the built program.
