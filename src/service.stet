@@ -1,6 +1,7 @@
 // A service's containers, and which of them replaced which.
 import ./events { Reason, Replicas }
 import ./shortages { Shortages }
+import ./vacancies { Vacancies }
 
 // How long before an eviction is logged its replacement may start, while the victim shuts down.
 const max_head_start = 60s
@@ -28,9 +29,9 @@ pub type Service {
   pub readonly wanted: Replicas = 0,
   pub readonly running: Int = 0,
   pub readonly shortages: Shortages = Shortages(),
-  // Dead containers that await a replacement, in the order that they died. There are never more
-  // than the service is short by, so a later scale-up isn't mistaken for a replacement.
-  vacancies: Deque<Size> = Deque(),
+  // There are never more than the service is short by, so a later scale-up isn't mistaken for a
+  // replacement.
+  vacancies: Vacancies = Vacancies(),
   // Spares were placed above strength, as in an upgrade that starts the new copy first. They're
   // the running containers from `spares_from` on, and never more than the service is over by.
   spares_from: Size = 0,
@@ -51,15 +52,12 @@ pub type Service {
   claim every index, container in @containers { (container.successor else index + 1) > index }
   // A container that's still running, or that was scaled down, is never shown as replaced.
   claim every container in @containers { container.successor is none or is_replaceable(container) }
-  claim every i in 0..@vacancies.size { awaits_replacement(@containers, @vacancies[i]) }
-  claim @vacancies.size <= max(@wanted - @running, 0)
-  claim every i in 0..@vacancies.size {
-    every j in 0..i { @vacancies[i] != @vacancies[j] }
-  }
+  claim every index in @vacancies.open { awaits_replacement(@containers, index) }
+  claim @vacancies.open.size <= max(@wanted - @running, 0)
   claim every index in @spares_from..@containers.size { @containers[index].predecessor is none }
   claim @running == @containers.count(container => container.death is none)
   claim @shortages.is_short() == (@running < @wanted)
-  claim @shortages.vacancy == @vacancies.first()
+  claim @shortages.vacancy == @vacancies.oldest()
 
 spec fn is_replaceable(container: Container) -> Bool {
   container.death is some(death) and death.reason != :scale_down
@@ -81,16 +79,16 @@ pub fn Service.new(name: Str) -> Service { Service { name } }
 pub fn Service.scale(edit self, replicas: Replicas, at: Moment) {
   claim @wanted == replicas and @name == old @name and @shortages.continues(old @shortages, at)
 
-  while @vacancies.size > max(replicas - @running, 0) { @vacancies.pop_back() }
+  @vacancies.limit_to(replicas - @running)
   @wanted = replicas
-  @shortages.record(at, @running < @wanted, @vacancies.first())
+  @shortages.record(at, @running < @wanted, @vacancies.oldest())
   while @spare_count > max(@running - @wanted, 0) { _ = @promote_spare() }
 }
 
 // Adds a container, which fills the oldest vacancy if there is one, and returns its position.
 pub fn Service.place(edit self, name: Str, machine: Str, at: Moment) -> Size {
   claim result == old @containers.size and @containers.size == result + 1
-  claim @containers[result].predecessor == (old @vacancies).first()
+  claim @containers[result].predecessor == (old @vacancies).oldest()
   claim is_same_life(@containers[result], Container { name, machine, placed_at: at })
   claim every i in 0..result { is_same_life(@containers[i], (old @containers)[i]) }
   claim @running == old @running + 1 and @shortages.continues(old @shortages, at)
@@ -99,14 +97,12 @@ pub fn Service.place(edit self, name: Str, machine: Str, at: Moment) -> Size {
   @containers.push(Container { name, machine, placed_at: at })
   @running += 1
   if @running > @wanted { @spare_count += 1 } else { @spares_from = @containers.size }
-  if @vacancies.first() is some(predecessor) {
+  if @vacancies.oldest() is some(predecessor) {
     join(edit @containers, predecessor, index)
-    spec before = @vacancies
-    @vacancies.pop_front()
-    prove every i in 0..@vacancies.size { @vacancies[i] == before[i + 1] }
+    @vacancies.close(predecessor)
   }
 
-  @shortages.record(at, @running < @wanted, @vacancies.first())
+  @shortages.record(at, @running < @wanted, @vacancies.oldest())
   index
 }
 
@@ -122,7 +118,7 @@ pub fn Service.kill(edit self, index: Size, death: Death, opened_at: Moment?) {
 
   @containers[index].death = death
   @running -= 1
-  @shortages.record(death.at, @running < @wanted, @vacancies.first())
+  @shortages.record(death.at, @running < @wanted, @vacancies.oldest())
   if index >= @spares_from {
     @spare_count -= 1
   } else if @spare_count > 0 {
@@ -132,9 +128,9 @@ pub fn Service.kill(edit self, index: Size, death: Death, opened_at: Moment?) {
     } else {
       @containers[index].cover = spare
     }
-  } else if death.reason != :scale_down and @vacancies.size < @wanted - @running {
-    @vacancies.push_back(index)
-    @shortages.record(death.at, true, @vacancies.first())
+  } else if death.reason != :scale_down and @vacancies.open.size < @wanted - @running {
+    @vacancies.add(index)
+    @shortages.record(death.at, true, @vacancies.oldest())
   }
 }
 
