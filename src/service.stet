@@ -54,7 +54,6 @@ pub type Service {
   claim every container in @containers { container.successor is none or is_replaceable(container) }
   claim every index in @vacancies.open { awaits_replacement(@containers, index) }
   claim @vacancies.open.size <= max(@wanted - @running, 0)
-  claim every index in @spares_from..@containers.size { @containers[index].predecessor is none }
   claim @running == @containers.count(container => container.death is none)
   claim @shortages.is_short() == (@running < @wanted)
   claim @shortages.vacancy == @vacancies.oldest()
@@ -85,25 +84,44 @@ pub fn Service.scale(edit self, replicas: Replicas, at: Moment) {
   while @spare_count > max(@running - @wanted, 0) { _ = @promote_spare() }
 }
 
-// Adds a container, which fills the oldest vacancy if there is one, and returns its position.
-pub fn Service.place(edit self, name: Str, machine: Str, at: Moment) -> Size {
+// Adds a container, and returns its position. It replaces the one at `named`, if that can be
+// replaced, and otherwise fills the oldest vacancy if there is one.
+pub fn Service.place(edit self, name: Str, machine: Str, at: Moment, named: Size? = none) -> Size {
+  require if named is some(index) { index < @containers.size }
   claim result == old @containers.size and @containers.size == result + 1
-  claim @containers[result].predecessor == (old @vacancies).oldest()
+  claim if named is some(index) and awaits_replacement(old @containers, index) {
+    @containers[result].predecessor == index
+  } else {
+    @containers[result].predecessor == (old @vacancies).oldest()
+  }
+
   claim is_same_life(@containers[result], Container { name, machine, placed_at: at })
   claim every i in 0..result { is_same_life(@containers[i], (old @containers)[i]) }
   claim @running == old @running + 1 and @shortages.continues(old @shortages, at)
 
+  chosen = @choose_predecessor(named)
   index = @containers.size
   @containers.push(Container { name, machine, placed_at: at })
   @running += 1
   if @running > @wanted { @spare_count += 1 } else { @spares_from = @containers.size }
-  if @vacancies.oldest() is some(predecessor) {
+  if chosen is some(predecessor) {
     join(edit @containers, predecessor, index)
     @vacancies.close(predecessor)
   }
 
+  @vacancies.limit_to(@wanted - @running)  // A named predecessor may have had no vacancy.
   @shortages.record(at, @running < @wanted, @vacancies.oldest())
   index
+}
+
+fn Service.choose_predecessor(self, named: Size?) -> Size? {
+  if named is some(index) and can_be_replaced(@containers[index]) { return index }
+  @vacancies.oldest()
+}
+
+fn can_be_replaced(container: Container) -> Bool {
+  death = container.death else return false
+  death.reason != :scale_down and container.successor is none
 }
 
 // `opened_at` is the time of the log's opening placements.
@@ -157,6 +175,8 @@ pub fn Service.succession(self, first: Size) -> List<Size> {
 // An upgrade is known well ahead of time, and an eviction a little. A crash isn't, but a log's
 // clock may be too coarse to show that a replacement came after the death that it answered.
 fn was_placed_for(spare: Container, dead: Container, death: Death, opened_at: Moment?) -> Bool {
+  if spare.predecessor is not none { return false }  // Its placement named another container.
+
   head_start = death.at - spare.placed_at
 
   // An opening placement doesn't say when its container really started.

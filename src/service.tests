@@ -8,7 +8,9 @@ fn service_of(replicas: Replicas) -> Service {
   service
 }
 
-fn Service.place_at(edit self, at: Int) { _ = @place("api", "m", minute(at)) }
+fn Service.place_at(edit self, at: Int, named: Size? = none) {
+  _ = @place("api", "m", minute(at), named)
+}
 
 fn Service.kill_at(edit self, at: Int, index: Size, reason: Reason) {
   @kill(index, Death { at: minute(at), reason }, opened_at: minute(0))
@@ -111,4 +113,59 @@ test "a spare that dies, or that a scale-up makes regular, replaces nobody" {
   service.kill_at(3, 0, :upgrade)
   service.place_at(4)
   expect service.joins() == [(0, 2)]
+}
+
+test "a placement fills the vacancy that it names, and the older ones stay open" {
+  var service = service_of(3)
+  service.kill_at(1, 0, :evicted)
+  service.kill_at(2, 1, each(Reason.evicted, Reason.crash, Reason.upgrade))
+  service.kill_at(3, 2, :evicted)
+  service.place_at(4, named: 1)
+  for at in 5..8 { service.place_at(at) }
+  expect service.joins() == [(1, 3), (0, 4), (2, 5)]
+}
+
+test "naming a container with no vacancy cancels the newest, but only if there are too many" {
+  var service = service_of(3)
+  service.kill_at(1, 0, :evicted)
+  service.scale(2, minute(2))
+  service.kill_at(3, 1, :evicted)
+  service.kill_at(4, 2, :evicted)
+  has_room = each(true, false)
+  if has_room { service.scale(3, minute(5)) }
+  service.place_at(5, named: 0)
+  service.scale(3, minute(6))
+  for at in 6..8 { service.place_at(at) }
+  expect service.joins() == if has_room { [(0, 3), (1, 4), (2, 5)] } else { [(0, 3), (1, 4)] }
+}
+
+test "naming a container that's running, scaled down or already replaced changes nothing" {
+  var service = service_of(4)
+  service.kill_at(1, 1, :scale_down)
+  service.kill_at(2, 2, :evicted)
+  service.place_at(3, named: each<Size?>(none, 2))
+  service.kill_at(4, 3, :crash)
+  service.place_at(5, named: each(0, 1, 2))
+  expect service.joins() == [(2, 4), (3, 5)]
+}
+
+test "a container that an early replacement took over from isn't replaced again" {
+  var service = service_of(1)
+  _ = service.place("api", "n", minute(1))
+  service.kill_at(2, 0, each(Reason.evicted, Reason.upgrade))
+  service.place_at(3, named: 0)
+  expect service.joins() == [(0, 1)]
+}
+
+test "a spare that named its predecessor only covers for the next to die" {
+  var service = service_of(1)
+  service.place_at(1)
+  service.kill_at(2, 0, :crash)
+  _ = service.place("api", "n", minute(3), named: 0)
+  service.kill_at(3, 1, each(Reason.evicted, Reason.crash, Reason.upgrade))
+  expect service.joins() == [(0, 2)] and service.containers[1].cover == 2
+
+  // So that one can be named in its turn.
+  service.place_at(4, named: 1)
+  expect service.joins() == [(0, 2), (1, 3)]
 }
