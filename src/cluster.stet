@@ -25,6 +25,9 @@ pub type Cluster {
   service_by_name: Map<Text, Size> = Map(),
   machine_by_name: Map<Text, Size> = Map(),
   running_by_name: Map<Text, Running> = Map(),
+  // The last container that was placed under each name that some `replaces` gives. Other names are
+  // left out, so that a log without the field doesn't pay to remember its dead.
+  latest_by_name: Map<Text, ContainerId?>,
   facts: ProofOnly<Facts> = proof_only(no_facts()),  // What the log has said so far.
 }
   // The services are the log's, and want and run as many containers as it says.
@@ -124,7 +127,7 @@ pub fn replay(entries: [Entry], window: Duration) -> Cluster {
   // A service's time below strength is the time that it ran fewer containers than it wanted.
   claim if succeeds { result.has_shortages_of(entries) }
 
-  var cluster = Cluster { window }
+  var cluster = Cluster { window, latest_by_name: names_replaced(entries) }
   for at, entry in entries {
     invariant identical(cluster.facts, facts_of(entries[..at]))
     invariant is_consistent(entries[..at])
@@ -141,6 +144,15 @@ pub fn replay(entries: [Entry], window: Duration) -> Cluster {
   }
 
   cluster
+}
+
+fn names_replaced(entries: [Entry]) -> Map<Text, ContainerId?> {
+  var names = Map<Text, ContainerId?>()
+  for entry in entries {
+    if entry.event is :place(place) and place.replaces is some(name) { names[name.value] = none }
+  }
+
+  names
 }
 
 pub fn Cluster.container(self, id: ContainerId) -> read Container {
@@ -217,12 +229,20 @@ fn Cluster.place(edit self, place: Place) {
   // The machine goes first, since it may refuse.
   id = ContainerId { service, index: @services[service].containers.size }
   @machines[machine].admit(id, place.memory.bytes, place.at)
-  _ = @services[service].place(place.container, place.machine, place.at)
+  named = @find_named(place, service)
+  _ = @services[service].place(place.container, place.machine, place.at, named)
+  if edit @latest_by_name.get(place.container) is some(latest) { latest = id }
   @running_by_name[place.container] = Running { id, machine }
   @opened_at = @opened_at else place.at
   proof facts.memory_after(@facts, :place(place))
   proof facts.copies_after(@facts, :place(place))
   @facts = proof_only(@facts.after(:place(place)))
+}
+
+// Returns the position of the container that `replaces` means, if it's in the placement's service.
+fn Cluster.find_named(self, place: Place, service: Size) -> Size? {
+  id = try @latest_by_name[try place.replaces?.value]
+  if id.service == service { id.index } else { none }
 }
 
 fn Cluster.sample(edit self, sample: Sample, source: Source) {

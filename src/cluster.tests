@@ -38,3 +38,29 @@ test "a name can be used again once its container is dead" {
   expect cluster.machines.map(machine => machine.used) == [0, 2]
   expect cluster.services[0].containers[1].predecessor == 0
 }
+
+// Returns the position of the last `api` container's predecessor. The first two die, oldest first.
+fn last_predecessor(lines: Str) -> Size? {
+  outage = "0 scale db 1\n0 place api-2 m 1\n1 kill api-1 evicted\n2 kill api-2 crash\n"
+  logs.replay(start + outage + lines).services[0].containers.last()?.predecessor
+}
+
+test "`replaces` means the last container of that name before this one" {
+  expect last_predecessor("3 place api-2 m 1 replaces api-2") == 1
+  expect last_predecessor(
+    "3 place api-2 m 1 replaces api-2\n4 kill api-2 crash\n5 place api-2 m 1 replaces api-2"
+  ) == 2
+
+  // The name now belongs to a running container, though the first api-2 is yet to be replaced.
+  expect last_predecessor("3 scale api 1\n3 place api-2 m 1\n4 place api-3 m 1 replaces api-2")
+    is none
+
+  // A container that's placed later doesn't count.
+  expect last_predecessor("3 place api-3 m 1 replaces api-2\n4 place db/api-2 m 1") == 1
+}
+
+test "`replaces` is ignored if the last container of that name is another service's" {
+  name = each("db-1", "api-2")
+  other = "3 place db-0 m 1\n3 place db/{name} m 1\n4 kill {name} evicted\n"
+  expect last_predecessor(other + "5 place api-3 m 1 replaces {name}") == 0
+}

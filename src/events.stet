@@ -37,7 +37,16 @@ pub table Reason | past_tense: Str {
 
 pub data Limit { at: Moment, machine: Name, memory: Memory }
 pub data Scale { at: Moment, service: Name, replicas: Replicas }
-pub data Place { at: Moment, container: Name, service: Name, machine: Name, memory: Memory }
+
+pub data Place {
+  at: Moment,
+  container: Name,
+  service: Name,
+  machine: Name,
+  memory: Memory,
+  replaces: Box<Name>? = none,  // Boxed, since every event takes as much memory as the largest.
+}
+
 pub data Sample { at: Moment, container: Name, memory: Memory }
 pub data Kill { at: Moment, container: Name, reason: Reason }
 

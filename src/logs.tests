@@ -4,7 +4,8 @@ import ./cluster { Cluster }
 import ./events { Entry, Source }
 
 // Turns lines such as "5 place api-1 m 2Gi" into JSON Lines. The number is minutes after 10:00,
-// unless it has a unit, as in "90s". A container's service is its name up to the dash.
+// unless it has a unit, as in "90s". A container's service is its name up to the dash, unless it's
+// written as "api/pod". A placement may end with "replaces api-0".
 pub fn json_lines(script: Str) -> Text {
   script.lines().map(line => json_line(line) + "\n").join("")
 }
@@ -14,12 +15,9 @@ fn json_line(line: Str) -> Text {
   fields: List<(Str, Str)> = match words[1..] {
     ["limit", machine, memory] => [("machine", machine), ("memory", memory)]
     ["scale", service, replicas] => [("service", service), ("replicas", replicas)]
-    ["place", container, machine, memory] => [
-      ("container", container),
-      ("service", container.cut('-').0),
-      ("machine", machine),
-      ("memory", memory),
-    ]
+    ["place", container, machine, memory] => placement(container, machine, memory)
+    ["place", container, machine, memory, "replaces", name] =>
+      placement(container, machine, memory) + [("replaces", name)]
     ["sample", container, memory] => [("container", container), ("memory", memory)]
     ["kill", container, reason] => [("container", container), ("reason", reason)]
     else => panic("a script's line is an event")
@@ -27,10 +25,21 @@ fn json_line(line: Str) -> Text {
 
   var out = "\{\"event\":\"{words[1]}\",\"at\":\"{time_of(line)}\""
   for (name, value) in fields {
-    out.add(if name == "replicas" { ",\"{name}\":{value}" } else { ",\"{name}\":\"{value}\"" })
+    is_bare = name == "replicas" or value == "null"
+    out.add(if is_bare { ",\"{name}\":{value}" } else { ",\"{name}\":\"{value}\"" })
   }
 
   out + "}"
+}
+
+fn placement(container: Str, machine: Str, memory: Str) -> List<(Str, Str)> {
+  (service, name) = container.cut('/')
+  [
+    ("container", name else container),
+    ("service", service.cut('-').0),
+    ("machine", machine),
+    ("memory", memory),
+  ]
 }
 
 pub fn time_of(line: Str) -> Moment {

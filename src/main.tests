@@ -224,3 +224,26 @@ test "--service takes a service that never ran, and skipped samples are treated 
     expect run_command("--origins --service db", input: log) == CommandResult { stdout, stderr }
   })
 }
+
+test "a `replaces` that's neither a name nor null makes a bad line" with scenarios {
+  (value, problem) = each(
+    ("7", "must be a string"),
+    ("false", "must be a string"),
+    (`["a-1"]`, "must be a string"),
+    (`""`, "must be a name, with no control characters"),
+    (`" "`, "must be a name, with no control characters"),
+    (`"a\u001b"`, "must be a name, with no control characters"),
+  )
+  log = """
+    0 limit m 10Gi
+    0 scale a 1
+    0 place a-1 m 4Gi
+    10s kill a-1 evicted
+    20s place a-2 m 4Gi replaces null
+    """
+  with_tool(() => {
+    write_file("log.jsonl", logs.json_lines(log).replace("null", value))
+    expect run_command("log.jsonl")
+      == CommandResult { exit_code: 1, stderr: "hog: log.jsonl:5: \"replaces\": {problem}\n" }
+  })
+}
