@@ -119,8 +119,28 @@ pub fn random_world(seed: u64) -> World {
     for _ in 0..count { world.random_event(edit now, edit rng) }
   }
 
+  if rng.below(2) == 0 { world.name_predecessors(edit rng) }
   world
 }
+
+// Has most placements name a predecessor. That's often one of the service's latest dead, but may be
+// any container in the log, even one that's placed later.
+fn World.name_predecessors(edit self, edit rng: random.Rng) {
+  everyone = @script.filter(line => line.contains(" place ")).map(line => subject(line))
+  var dead = List<Text>()
+  for edit line in @script {
+    if line.contains(" kill ") { dead.push(subject(line)) }
+    if not line.contains(" place ") or rng.below(4) == 0 { continue }
+    service = subject(line)[..2]
+    own = dead.filter(name => name.starts_with(service))
+    name =
+      rng.choice(if rng.below(3) == 0 { everyone[..] } else { own.last_items(3) }) else "nobody"
+    line.add(" replaces {name}")
+  }
+}
+
+// Returns the name of what a script's line is about.
+fn subject(line: Str) -> Text { line.words().list()[2] }
 
 // Any event may happen at any time. But half of the time, a placement is of a service that's short,
 // and a kill is on a machine that's over its limit, since that's how cascades come about. Half of
@@ -279,7 +299,7 @@ pub data Takeovers {
 }
 
 pub fn takeovers(world: World, service: Int) -> Takeovers {
-  var found = Takeovers {}, waiting = List<Text>(), spares = List<Pod>()
+  var found = Takeovers {}, waiting = List<Text>(), spares = List<Pod>(), lost = List<Text>()
   for index in 1..world.pictures.size {
     now = world.pictures[index]
     surplus = now.pods.count(pod => pod.service == service) - now.wanted[service]
@@ -287,9 +307,18 @@ pub fn takeovers(world: World, service: Int) -> Takeovers {
     if not words[2].starts_with("s{service}") { continue }
 
     if words[1] == "place" {
-      if not waiting.is_empty() { _ = found.joins.add("{waiting.remove(0)}>{words[2]}") }
+      if words.get(6) is some(named)
+          and lost.has(named)
+          and not found.joins.any(pair => pair.starts_with("{named}>")) {
+        _ = found.joins.add("{named}>{words[2]}")
+        waiting.retain(name => name != named)
+      } else if not waiting.is_empty() {
+        _ = found.joins.add("{waiting.remove(0)}>{words[2]}")
+      }
+
       if surplus > 0 { spares.push(now.pods[now.pods.size - 1]) }
     } else if words[1] == "kill" {
+      if words[3] != "scale_down" { lost.push(words[2]) }
       if spares.any(pod => pod.name == words[2]) {
         spares.retain(pod => pod.name != words[2])
       } else if not spares.is_empty() {
@@ -300,7 +329,13 @@ pub fn takeovers(world: World, service: Int) -> Takeovers {
           and now.changed_machine != spare.machine
           and not is_opening(world.pictures, spare.born)
         is_timely = words[3] == "upgrade" or lead == 0s or is_early_replacement
-        edit kind = if is_timely and words[3] != "scale_down" { found.joins } else { found.covers }
+        is_free = not found.joins.any(pair => pair.ends_with(">{spare.name}"))
+        edit kind = if is_timely and is_free and words[3] != "scale_down" {
+          found.joins
+        } else {
+          found.covers
+        }
+
         _ = kind.add("{words[2]}>{spare.name}")
       } else if words[3] != "scale_down" {
         waiting.push(words[2])
@@ -343,6 +378,56 @@ test "a predecessor is dead, wasn't scaled down, and is replaced once" (seed: u6
   }
 }
 
+fn World.without_names(self) -> World {
+  World { ..self, script: @script.map(line => copy line.cut_text(" replaces ").0) }
+}
+
+// This compares two replays, so it holds whatever the model's rules are.
+test "naming predecessors changes no eviction, no blame and no time below strength" (seed: u64) {
+  world = random_world(seed).without_names()
+  var with_names = copy world, rng = random.new(seed)
+  with_names.name_predecessors(edit rng)
+  plain = world.replay()
+  named = with_names.replay()
+  expect named.evictions == plain.evictions
+  expect named.services.map(service => service.shortages.spells(named.end))
+    == plain.services.map(service => service.shortages.spells(plain.end))
+}
+
+fn World.predecessors(self) -> List<List<Size?>> {
+  @replay().services.map(service => service.containers.map(container => container.predecessor))
+}
+
+// The model never uses a name twice. So this gives each container the first short name that's free,
+// whatever its service, and compares that log with one that spells out whom each `replaces` means.
+test "a name that's used again means the last container that had it" (seed: u64) {
+  world = random_world(seed)
+  var reused = World { ..world, script: [] }, spelled_out = World { ..world, script: [] }
+  var holders = Map<Text, Text>(), short_names = Map<Text, Text>()
+  for index, line in world.script {
+    (event, named) = line.cut_text(" replaces ")
+    name = subject(event)
+    if not event.contains(" place ") {
+      reused.script.push(event.replace(name, short_names.get(name) else name))
+      spelled_out.script.push(event)
+      continue
+    }
+
+    is_taken = List.filled_by(
+      20,
+      n => world.pictures[index].pods.any(pod => holders.get("c{n}") == pod.name),
+    )
+    short_name = "c{is_taken.find(false) else panic("at most 11 containers run at once")}"
+    wanted = named.map(other => copy (short_names.get(other) else "nobody")) else "null"
+    reused.script.push(event.replace(name, "{name[..2]}/{short_name}") + " replaces {wanted}")
+    spelled_out.script.push("{event} replaces {holders.get(wanted) else "null"}")
+    holders[short_name] = name
+    short_names[name] = short_name
+  }
+
+  expect reused.predecessors() == spelled_out.predecessors()
+}
+
 test "each eviction is reported once, after the one whose replacement caused it" (seed: u64) {
   found = random_world(seed).replay()
   text = report.overview(found)
@@ -370,7 +455,7 @@ test "a container is only said to have arrived with the memory of its placement"
     ["cause:", name, _, "arrived", "with", bytes, ..] = line.words().list() else continue
     placement = world.script.first_where(event => event.contains(" place {name} "))
       else panic("{name} was placed")
-    expect placement.words().last() == bytes
+    expect placement.words().get(4) == bytes
   }
 }
 
@@ -660,4 +745,10 @@ test "the random logs have early replacements and covers" {
   reports = List.filled_by(60, seed => report.overview(random_world(u64(seed)).replay())).join("")
   kinds = ["placed 20s earlier", "placed 1m0s earlier", "covered by"]
   expect kinds.all(kind => reports.count(kind) >= 5)
+}
+
+test "the random logs have names that change the joins, and logs with no names" {
+  worlds = List.filled_by(40, seed => random_world(u64(seed)))
+  expect worlds.count(world => world.predecessors() != world.without_names().predecessors()) >= 10
+  expect worlds.count(world => world.script == world.without_names().script) >= 10
 }

@@ -1,5 +1,5 @@
 #!/usr/bin/env python3
-"""Runs the built program on a shuffled log of a million events, with one very long cascade."""
+"""Runs the built program on two logs of a million events: a very long cascade, and an outage."""
 import datetime
 import os
 import random
@@ -21,9 +21,9 @@ def event(second, kind, fields):
     lines.append(f'{{"at":"{at}Z","event":"{kind}",{fields}}}\n')
 
 
-def place(second, service, number, machine, memory):
+def place(second, service, number, machine, memory, more=""):
     event(second, "place", f'"container":"{service}-{number}","service":"{service}",'
-                           f'"machine":"m{machine}","memory":"{memory}"')
+                           f'"machine":"m{machine}","memory":"{memory}"{more}')
 
 
 rng = random.Random(1)
@@ -71,3 +71,24 @@ assert row.split() == ["crowding", "on", "m0", *amounts, "2027-01-01T00:00:09Z",
 assert total.split() == ["total", *amounts], total
 assert run("--origins", "--service", "hog") == origins
 assert run("--origins", "--service", "web") == "None.\n"
+
+# Every copy of a service dies, and they come back in another order, each naming its old self.
+copies = HOPS * 7
+lines.clear()
+event(0, "scale", f'"service":"db","replicas":{copies}')
+event(0, "limit", '"machine":"m0","memory":"8Gi"')
+for number in range(copies):
+    place(0, "db", number, 0, "1Ki")
+    event(1, "kill", f'"container":"db-{number}","reason":"{"crash" if number else "upgrade"}"')
+returning = rng.sample(range(copies), copies)
+for turn, number in enumerate(returning):
+    place(2 + turn, "db", number, 0, "1Ki", f',"replaces":"db-{number}"')
+with open("large.jsonl", "w") as log:
+    log.writelines(lines)
+
+assert [row.split()[0] for row in run("--follow", "db-7").splitlines()[1:]] == ["db-7", "db-7"]
+
+# The upgrade's vacancy is the oldest, and stays open until db-0 itself is back.
+seconds = 1 + returning.index(0)
+below = f"{seconds // 3600}h{seconds // 60 % 60}m{seconds % 60}s".removeprefix("0h").removeprefix("0m")
+assert re.search(rf"^upgrades of db +0 +0 +{below} ", run("--origins"), re.M)
