@@ -52,8 +52,10 @@ pub type Service {
   claim every index, container in @containers { (container.successor else index + 1) > index }
   // A container that's still running, or that was scaled down, is never shown as replaced.
   claim every container in @containers { container.successor is none or is_replaceable(container) }
-  claim every index in @vacancies.open { awaits_replacement(@containers, index) }
-  claim @vacancies.open.size <= max(@wanted - @running, 0)
+  claim every index: Size {
+    if @vacancies.has(index) { awaits_replacement(@containers, index) }
+  }
+  claim @vacancies.size <= max(@wanted - @running, 0)
   claim @running == @containers.count(container => container.death is none)
   claim @shortages.is_short() == (@running < @wanted)
   claim @shortages.vacancy == @vacancies.oldest()
@@ -146,7 +148,7 @@ pub fn Service.kill(edit self, index: Size, death: Death, opened_at: Moment?) {
     } else {
       @containers[index].cover = spare
     }
-  } else if death.reason != :scale_down and @vacancies.open.size < @wanted - @running {
+  } else if death.reason != :scale_down and @vacancies.size < @wanted - @running {
     @vacancies.add(index)
     @shortages.record(death.at, true, @vacancies.oldest())
   }

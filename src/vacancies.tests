@@ -22,6 +22,7 @@ test "vacancies open, close and are cancelled as in a plain list" (changes: List
       }
     }
 
-    expect vacancies.open == Set.of(plain) and vacancies.oldest() == plain.first()
+    expect vacancies.size == plain.size and vacancies.oldest() == plain.first()
+    for index in 0..deaths + 8 { expect vacancies.has(index) == plain.has(index) }
   }
 }
