@@ -44,6 +44,12 @@ pub type Cluster {
     is_live(@services, running.id, name, @facts.running)
       and container_in(@services, running.id).death is none
   }
+  // A name that `replaces` gives leads only to a container that has it.
+  claim every name, latest in @latest_by_name {
+    if latest is some(id) {
+      is_known(@services, id) and container_in(@services, id).name == name
+    }
+  }
   // The machines are the log's, with its latest limits.
   claim every name: Text { @machine_by_name.has(name) == @facts.limits.has(name) }
   claim every name, index in @machine_by_name {
@@ -147,6 +153,8 @@ pub fn replay(entries: [Entry], window: Duration) -> Cluster {
 }
 
 fn names_replaced(entries: [Entry]) -> Map<Text, ContainerId?> {
+  claim every _, latest in result { latest is none }
+
   var names = Map<Text, ContainerId?>()
   for entry in entries {
     if entry.event is :place(place) and place.replaces is some(name) { names[name.value] = none }
@@ -226,10 +234,11 @@ fn Cluster.place(edit self, place: Place) {
   machine = @machine_by_name.get(place.machine)
     else fail Contradiction { problem: "machine {place.machine} has had no limit event yet" }
 
+  named = @find_named(place, service)
+
   // The machine goes first, since it may refuse.
   id = ContainerId { service, index: @services[service].containers.size }
   @machines[machine].admit(id, place.memory.bytes, place.at)
-  named = @find_named(place, service)
   _ = @services[service].place(place.container, place.machine, place.at, named)
   if edit @latest_by_name.get(place.container) is some(latest) { latest = id }
   @running_by_name[place.container] = Running { id, machine }

@@ -97,6 +97,16 @@ pub fn Service.place(edit self, name: Str, machine: Str, at: Moment, named: Size
     @containers[result].predecessor == (old @vacancies).oldest()
   }
 
+  // If the predecessor had a vacancy, that's the only one to close. Any other closes only if there
+  // would be more than the copies that are missing.
+  claim if @containers[result].predecessor is some(filled) and (old @vacancies).has(filled) {
+    every other: Size {
+      @vacancies.has(other) == (other != filled and (old @vacancies).has(other))
+    }
+  } else {
+    @vacancies.size == min(old @vacancies.size, max(@wanted - @running, 0))
+  }
+
   claim is_same_life(@containers[result], Container { name, machine, placed_at: at })
   claim every i in 0..result { is_same_life(@containers[i], (old @containers)[i]) }
   claim @running == old @running + 1 and @shortages.continues(old @shortages, at)
