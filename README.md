@@ -70,6 +70,8 @@ Name any number of files, or use standard input. Each line is one JSON object:
 
 - `at` is an RFC 3339 time. `memory` is a number of bytes, or a size such as `512Mi` or `2G`.
 - `reason` is `evicted`, `upgrade`, `scale_down` or `crash`. Only the first is an eviction.
+- A `place` may add `"replaces":"api-0"`, to name its predecessor, as described under Replacements.
+  `null` is the same as no field, and any other value that isn't a valid name makes a bad line.
 - A machine needs a `limit`, and a service a `scale`, by the time of its first placement. Either can
   change later. Begin a log with a `place` for each container that's already running. All those
   in the instant of the earliest `place`, in any file, are the log's opening placements.
@@ -90,6 +92,21 @@ placed above strength, takes the victim's place. It counts as an early replaceme
 another machine, at most 60 seconds before the kill, and isn't an opening placement. Any spare from the
 kill's own instant counts too. Otherwise the victim is "covered by" the spare, which joins nothing. The
 log can't prove why a copy was started, so during an upgrade this rule can join the wrong copy, or none.
+
+A placement's `replaces` settles the question. It means the last container of that name that was placed
+before this one, so `db-1` can replace `db-1`. If that container was evicted, upgraded or crashed earlier
+in the log, it's the predecessor, however long ago it died, and even if a spare covered for it. The
+placement fills that container's vacancy, and older ones stay open. If it has none open, and the service
+is left with more vacancies than missing copies, the newest is cancelled.
+
+The field is ignored without a warning, and the placement treated like any other, if that container:
+
+- is still running, was scaled down or hasn't been placed,
+- belongs to another service, or
+- is already replaced, even by a placement that named nobody. So give the field wherever it's known.
+
+Naming a predecessor never changes which kills are evictions, which container is blamed for each, or a
+service's total time below strength.
 
 **Causes.** A machine's use is the sum of its tenants' latest memory, the victim's included. If that's
 within the limit, the cause is unknown. Otherwise it's the first of these that is enough by itself:
@@ -140,8 +157,11 @@ what was found is only tested.
 **Proved, for every log:**
 
 - A container replaces at most one predecessor, from the same service, and none is replaced twice. A
-  container that's still running, or that was scaled down, is never replaced. Which predecessor is
-  chosen, and whether a spare replaces it or only covers for it, is only tested.
+  container that's still running, or that was scaled down, is never replaced.
+- Once `replaces` has been traced to a container of the same service, that's the predecessor if it's
+  dead, wasn't scaled down and isn't replaced yet. If it had a vacancy, that's the only one to close.
+  Tracing the name is only tested. So are which vacancy is the oldest or the newest, and whether a spare
+  replaces a container or only covers for it.
 - The evictions are exactly the kills whose reason is `evicted`, in order. Each has that kill's time,
   and its victim is the container that was killed, with the service and machine of its placement.
 - A machine's tenants are exactly the containers that the log has running on it, each with its latest
@@ -177,5 +197,7 @@ Besides examples, the tests give the command shuffled random logs, under several
 its whole output with a slow model's (src/model.tests, src/printed.tests). That covers the report,
 `--origins` with and without `--service`, `--follow` and `--tenants-at`. They also add up the printed
 origins against the printed report, repeat a random placement or kill, and end a log with a skipped
-sample. Those logs are small and never use a name twice, so other bad lines, other skipped samples and
-reused names have only examples. A script runs a million events through the built program.
+sample. Half of the logs have `replaces`. The tests replay a log with and without it, to check that no
+blame moves, and with its names used again, to check whom it means. Those logs are small, and otherwise
+never use a name twice, so other bad lines, other skipped samples and the printing of reused names have
+only examples. A script runs two logs of a million events through the built program.
