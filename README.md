@@ -80,7 +80,7 @@ Name any number of files, or use standard input. Each line is one JSON object:
   kills. If a placement can follow a kill within one instant, keep both in one file, in their true
   order. Otherwise the newcomer may be blamed for that kill, or refused for reusing its name.
 
-The whole log is held in memory. Ten million events took 6 seconds and 1.4 GB.
+The whole log is held in memory. Ten million events, most of them samples, took 9 seconds and 1.5 GB.
 
 ## How it decides
 
