@@ -154,14 +154,17 @@ words. They compare a replay with src/facts.stet, which says in the plainest way
 They cover the runs that finish, and don't rule out a crash. That the report and `--origins` print
 what was found is only tested.
 
+Who replaced whom is mostly only tested, so the proofs don't rule out a join that's missed, or made to
+the wrong copy of the service. The rules below for cascades and origins take the joins, and the blame,
+as they were found.
+
 **Proved, for every log:**
 
 - A container replaces at most one predecessor, from the same service, and none is replaced twice. A
   container that's still running, or that was scaled down, is never replaced.
-- Once `replaces` has been traced to a container of the same service, that's the predecessor if it's
-  dead, wasn't scaled down and isn't replaced yet. If it had a vacancy, that's the only one to close.
-  Tracing the name is only tested. So are which vacancy is the oldest or the newest, and whether a spare
-  replaces a container or only covers for it.
+- A placement is joined to the container that its `replaces` names, if that one is of the same service,
+  is dead, wasn't scaled down and isn't replaced yet. If it had a vacancy, that's the only one to close.
+  Finding the container from its name is only tested, and so is that the join lasts to the log's end.
 - The evictions are exactly the kills whose reason is `evicted`, in order. Each has that kill's time,
   and its victim is the container that was killed, with the service and machine of its placement.
 - A machine's tenants are exactly the containers that the log has running on it, each with its latest
@@ -169,10 +172,9 @@ what was found is only tested.
 - An arrival is blamed only if it's running on the victim's machine, which is over its limit, and the
   log's other containers there would fit. It's never one of the opening placements. Finding out which
   containers didn't fit when they arrived, and choosing among them, is only tested.
-- Evictions are put into groups, which print as cascades or as other evictions, and none is lost or
-  repeated in that. One is linked only to an earlier one in its group, whose victim's replacement is
-  blamed for it: for arriving, or for growth that overloaded the machine within `--window` of its
-  move. That the groups keep every such link, and which others share a group, is only tested.
+- Grouping related evictions neither loses nor repeats one. A step of a cascade is linked only to an
+  earlier step that led to it, as described under Cascades. That no such link is left out, and which
+  other evictions share a cascade, is only tested.
 - A service's total time below strength is exactly the time that the log has it running fewer
   containers than it wanted, up to the last event, even if that's a skipped sample. Its number of
   spells, and the longest, are only tested.
@@ -182,16 +184,19 @@ what was found is only tested.
   The same holds when one service is counted, and the total is the sum of the rows. That each eviction
   and each moment lands in the right origin's row is only tested. So are a row's count of knock-ons,
   its `first` and its services, and that the service that's counted is the one that `--service` names.
-- The events are replayed in order of time. They're refused exactly when one contradicts those before
-  it, or gives a machine more memory than can be counted, and the error is about the first that does.
-  The report, `--origins`, `--follow` and `--tenants-at` print only if no line failed to parse and the
-  replay succeeded. Every event that's parsed reaches the replay, once, and the report and the origins
-  are made from that replay. That each line of each file is handed to the parser is only tested.
+- Every event that's parsed is replayed once, in order of time, and the report and the origins are made
+  from that replay. That each line of each file is handed to the parser is only tested.
+- The replay refuses a log exactly when it places a container that's running, kills one that isn't,
+  places one before its machine's `limit` or its service's `scale`, or gives a machine more memory than
+  can be counted. The error is about the first such event.
+- The report, `--origins`, `--follow` and `--tenants-at` print only if no line failed to parse and the
+  replay succeeded.
 
-**Only tested:** reading the lines and their numbers, the order within one instant, when an overload
-begins and ends, the memory that a container arrived with, the causes other than an arrival, repeat
-offenders, where `--tenants-at` cuts the log, the chains of `--follow`, the wording and order of all
-that's printed, and the exit codes.
+**Only tested:** reading the lines and their numbers, the order within one instant, which kills open a
+vacancy, which vacancy is the oldest or the newest, whether a spare replaces a container or only covers
+for it, when an overload begins and ends, the memory that a container arrived with, the causes other
+than an arrival, repeat offenders, where `--tenants-at` cuts the log, the chains of `--follow`, the
+wording and order of all that's printed, and the exit codes.
 
 Besides examples, the tests give the command shuffled random logs, under several windows, and compare
 its whole output with a slow model's (src/model.tests, src/printed.tests). That covers the report,
