@@ -740,3 +740,89 @@ test "naming a container whose vacancy was cancelled cancels the newest in its p
     """
   expect_result("", log, CommandResult { stdout })
 }
+
+const growing_hog = """
+  0 limit m 10Gi
+  0 limit n 10Gi
+  0 limit p 10Gi
+  0 scale db 2
+  0 scale cache 1
+  0 scale hog 1
+  0 place db-0 m 4Gi
+  0 place hog-1 m 4Gi
+  0 place db-1 p 4Gi
+  0 place cache-1 n 7Gi
+  100s sample hog-1 7Gi
+
+  """
+
+test "a named predecessor is believed, though it's still running" with scenarios {
+  log = """
+    105s place db-2 p 4Gi replaces db-1
+    110s kill db-0 evicted
+    120s kill db-1 upgrade
+    200s place db-3 n 4Gi replaces db-0
+    205s kill cache-1 evicted
+    """
+  stdout = """
+    6 containers of 3 services on 3 machines: 2 evicted, 1 upgraded, 0 scaled down, 0 crashed
+
+    CASCADES
+    Cascade 1: 2 evictions on 2 machines in 1m35s
+      1. 2027-01-08T10:01:50Z  db-0 (db) evicted from m, 1.0 GiB over its 10.0 GiB
+         cause: hog-1 (hog) grew by 3.0 GiB
+         replaced by db-3 on n after 1m30s
+      2. 2027-01-08T10:03:25Z  cache-1 (cache) evicted from n, 1.0 GiB over its 10.0 GiB
+         cause: db-3 (db) arrived with 4.0 GiB, moved there by step 1
+         not replaced
+
+    REPEAT OFFENDERS
+    None.
+
+    TIME BELOW STRENGTH
+      service  total  spells  longest  at the end
+      db       1m20s       1    1m20s  2 of 2 running
+      cache       0s       0       0s  0 of 1 running
+      hog         0s       0       0s  1 of 1 running
+
+    OTHER EVICTIONS
+    None.
+
+    """
+  expect_result("", growing_hog + log, CommandResult { stdout })
+}
+
+test "a name overrules an earlier guess, whose copy becomes an added one" with scenarios {
+  log = """
+    110s kill db-0 evicted
+    120s scale db 3
+    130s place db-2 p 4Gi replaces null
+    200s place db-0 n 4Gi replaces db-0
+    205s kill cache-1 evicted
+    """
+  stdout = """
+    origin         evictions  knock-on  below strength  first                 services hit
+    growth of hog          2         1             20s  2027-01-08T10:01:50Z  db, cache
+    scaling of db          0         0           1m10s  2027-01-08T10:02:10Z  db
+    total                  2         1           1m30s
+
+    """
+  expect_result("--origins", growing_hog + log, CommandResult { stdout })
+}
+
+test "an upgrade's new copy may be evicted before the old one stops" with scenarios {
+  log = """
+    200s place db-2 n 4Gi replaces db-1
+    210s kill db-2 evicted
+    220s place db-3 n 4Gi replaces db-2
+    230s kill cache-1 evicted
+    240s kill db-1 upgrade
+    """
+  stdout = """
+    origin          evictions  knock-on  below strength  first                 services hit
+    upgrades of db          2         1             10s  2027-01-08T10:03:30Z  cache, db
+    total                   2         1             10s
+
+    """
+  expect_result("--origins", growing_hog + log, CommandResult { stdout })
+}
