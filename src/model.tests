@@ -123,8 +123,8 @@ pub fn random_world(seed: u64) -> World {
   world
 }
 
-// Has most placements name a predecessor. That's often one of the service's latest dead, but may be
-// any container in the log, even one that's placed later.
+// Has most placements name a predecessor. That's often one of the service's latest dead or its
+// latest placed, but may be any container in the log, even one that's placed later.
 fn World.name_predecessors(edit self, edit rng: random.Rng) {
   everyone = @script.filter(line => line.contains(" place ")).map(line => subject(line))
   var dead = List<Text>()
@@ -132,7 +132,10 @@ fn World.name_predecessors(edit self, edit rng: random.Rng) {
     if line.contains(" kill ") { dead.push(subject(line)) }
     if not line.contains(" place ") or rng.below(4) == 0 { continue }
     service = subject(line)[..2]
-    own = dead.filter(name => name.starts_with(service))
+    placed = everyone[..everyone.find(subject(line)) else panic("it's a placement")]
+    own = (if rng.below(3) == 0 { placed } else { dead[..] }).filter(
+      name => name.starts_with(service)
+    )
     name =
       rng.choice(if rng.below(3) == 0 { everyone[..] } else { own.last_items(3) }) else "nobody"
     line.add(" replaces {name}")
@@ -298,8 +301,38 @@ pub data Takeovers {
   oldest_waiting: List<(Int, Text?)> = [],  // The minute, and the oldest vacancy after each event.
 }
 
+// Returns each container of the service whose name counts, with the placement that named it.
+fn World.names_that_count(self, service: Int) -> Map<Text, Text> {
+  var namers = Map<Text, Text>()
+  for index, line in @script {
+    [_, "place", namer, _, _, "replaces", named] = line.words().list() else continue
+    earlier = @script[..index]
+    if namer.starts_with("s{service}")
+        and named.starts_with("s{service}")
+        and earlier.any(other => other.contains(" place {named} "))
+        and not earlier.any(other => other.ends_with(" kill {named} scale_down"))
+        and not earlier.any(
+          other => other.contains(" place s{service}") and other.ends_with(" replaces {named}")
+        ) {
+      namers[named] = namer
+    }
+  }
+
+  namers
+}
+
+// Whether the log has the container evicted, upgraded or crashed.
+fn World.loses(self, name: Str) -> Bool {
+  @script.any(line => line.contains(" kill {name} ") and not line.ends_with(" scale_down"))
+}
+
 pub fn takeovers(world: World, service: Int) -> Takeovers {
-  var found = Takeovers {}, waiting = List<Text>(), spares = List<Pod>(), lost = List<Text>()
+  var found = Takeovers {}, waiting = List<Text>(), spares = List<Pod>()
+  namers = world.names_that_count(service)
+  for named, namer in namers {
+    if world.loses(named) { _ = found.joins.add("{named}>{namer}") }
+  }
+
   for index in 1..world.pictures.size {
     now = world.pictures[index]
     surplus = now.pods.count(pod => pod.service == service) - now.wanted[service]
@@ -307,18 +340,15 @@ pub fn takeovers(world: World, service: Int) -> Takeovers {
     if not words[2].starts_with("s{service}") { continue }
 
     if words[1] == "place" {
-      if words.get(6) is some(named)
-          and lost.has(named)
-          and not found.joins.any(pair => pair.starts_with("{named}>")) {
-        _ = found.joins.add("{named}>{words[2]}")
+      if words.get(6) is some(named) and namers.get(named) == words[2] {
         waiting.retain(name => name != named)
       } else if not waiting.is_empty() {
-        _ = found.joins.add("{waiting.remove(0)}>{words[2]}")
+        oldest = waiting.remove(0)
+        if not namers.has(oldest) { _ = found.joins.add("{oldest}>{words[2]}") }
       }
 
       if surplus > 0 { spares.push(now.pods[now.pods.size - 1]) }
     } else if words[1] == "kill" {
-      if words[3] != "scale_down" { lost.push(words[2]) }
       if spares.any(pod => pod.name == words[2]) {
         spares.retain(pod => pod.name != words[2])
       } else if not spares.is_empty() {
@@ -329,7 +359,7 @@ pub fn takeovers(world: World, service: Int) -> Takeovers {
           and now.changed_machine != spare.machine
           and not is_opening(world.pictures, spare.born)
         is_timely = words[3] == "upgrade" or lead == 0s or is_early_replacement
-        is_free = not found.joins.any(pair => pair.ends_with(">{spare.name}"))
+        is_free = not namers.has(words[2]) and not namers.values().has(spare.name)
         edit kind = if is_timely and is_free and words[3] != "scale_down" {
           found.joins
         } else {
@@ -362,7 +392,9 @@ test "the replacements match the model's" (seed: u64) {
 }
 
 test "a predecessor is dead, wasn't scaled down, and is replaced once" (seed: u64) {
-  for service in random_world(seed).replay().services {
+  world = random_world(seed)
+  for number, service in world.replay().services {
+    namers = world.names_that_count(number)
     var replaced = Set<Int>()
     for container in service.containers {
       index = container.predecessor else continue
@@ -371,9 +403,32 @@ test "a predecessor is dead, wasn't scaled down, and is replaced once" (seed: u6
       expect predecessor.name.starts_with(service.name) and container.name.starts_with(service.name)
       death = predecessor.death else panic("{predecessor.name} is still running")
       expect death.reason != :scale_down
+      if namers.get(predecessor.name) == container.name { continue }
+
+      // A guess can't start long before the death.
       may_be_early = death.reason == :evicted and container.machine != predecessor.machine
       grace = if may_be_early { 60s } else { 0s }
       expect death.reason == :upgrade or death.at - grace <= container.placed_at
+    }
+  }
+}
+
+// This reads only the log's own lines, so it holds whatever the rules for guessing are.
+test "a name that counts is believed, and no guess contradicts it" (seed: u64) {
+  world = random_world(seed)
+  for number, service in world.replay().services {
+    namers = world.names_that_count(number)
+    for container in service.containers {
+      if namers.get(container.name) is some(namer) {
+        expect container.successor.map(index => copy service.containers[index].name)
+          == if world.loses(container.name) { namer } else { none }
+      }
+
+      for named, namer in namers {
+        if namer != container.name { continue }
+        expect container.predecessor.map(index => copy service.containers[index].name)
+          == if world.loses(named) { named } else { none }
+      }
     }
   }
 }
