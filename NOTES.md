@@ -1,10 +1,7 @@
 # Notes
 
 ## Open questions
-- Should `replaces` overrule a join that was only guessed? The ticket makes any evicted, upgraded or
-  crashed container the predecessor, but rule 1 lets nobody be replaced twice. For now the earlier join
-  stands, whether it was named or guessed, and the later field is ignored. That shows in a log where
-  only some placements have the field, since one without it may take the vacancy that a later one names.
+None.
 
 ## Rules that must always hold
 1. A container replaces at most one predecessor, from the same service, and nobody is replaced twice.
@@ -20,7 +17,7 @@
 9. A knock-on eviction has the same origin as the eviction that led to it.
 10. Naming a predecessor never changes which kills are evictions, which container is blamed for each,
     or a service's total time below strength.
-11. A log without `replaces` gets the same answers as it did before that field was read.
+11. No guessed join contradicts a name that counts.
 
 ## Other rules
 - A kill's reason is believed, whatever its machine's memory was.
@@ -29,15 +26,17 @@
 - A container's name can be used again once it's dead. Names can't be blank or hold control
   characters. Unknown fields and blank lines are skipped, and times are kept to the microsecond.
 - Scaling down cancels the newest vacancies. A placement with no predecessor is "an added copy".
-- To keep rule 1, `replaces` is also ignored if it names a container of another service, or one that's
-  already replaced. It never falls back on an earlier container of that name.
+- A `replaces` that doesn't count never falls back on an earlier container of that name. One that comes
+  before any container has that name names nobody, so it doesn't stop a later one from counting.
+- A named container's death opens a vacancy as any other does, even if its replacement is already
+  running. A placement that then fills that vacancy as the oldest is an added copy.
 - A container that's placed above strength is a spare. When an older one dies, the oldest spare takes
   its place, and no vacancy opens. The spare counts as its replacement only after an upgrade, after
   an eviction or a crash in the very instant that it was placed, or as README.md's early replacement.
-  A spare that already has a predecessor, by `replaces`, keeps its turn but only covers.
+  If its own `replaces` counts, or the dead one was named, it keeps its turn but no join is guessed.
 - An early replacement reads "placed 2s earlier", and one from the kill's own instant "after 0s". An
-  evicted spare is "not replaced", and so is an eviction that leaves its service at strength with no
-  spare.
+  evicted spare is "not replaced" unless it's named, and so is an eviction that leaves its service at
+  strength with no spare.
 - An arrival "didn't fit" if the machine has been over its limit ever since, and it's judged by its
   memory at the eviction. Of several that are each enough, the first is blamed. A tie in growth goes to
   the later placement, even among the opening ones.

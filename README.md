@@ -94,16 +94,17 @@ kill's own instant counts too. Otherwise the victim is "covered by" the spare, w
 log can't prove why a copy was started, so during an upgrade this rule can join the wrong copy, or none.
 
 A placement's `replaces` settles the question. It means the last container of that name that was placed
-before this one, so `db-1` can replace `db-1`. If that container was evicted, upgraded or crashed earlier
-in the log, it's the predecessor, however long ago it died, and even if a spare covered for it. The
-placement fills that container's vacancy, and older ones stay open. If it has none open, and the service
-is left with more vacancies than missing copies, the newest is cancelled.
+before this one, so `db-1` can replace `db-1`. The name counts if that container is of the placement's
+service, hasn't been scaled down, and no earlier placement of that service named it. It may still be
+running. Any other name is ignored without a warning. When a name counts:
 
-The field is ignored without a warning, and the placement treated like any other, if that container:
-
-- is still running, was scaled down or hasn't been placed,
-- belongs to another service, or
-- is already replaced, even by a placement that named nobody. So give the field wherever it's known.
+- The two are joined, however long ago that container died, or however much later it does. If it's then
+  scaled down, or outlives the log, the placement replaces nobody.
+- No guess gives either another partner. A copy that was already guessed as that container's
+  replacement becomes an added copy.
+- The placement fills only that container's vacancy, and older ones stay open. If it has none open, and
+  the service is left with more vacancies than missing copies, the newest is cancelled. Otherwise
+  vacancies open and close, and spares take their turns, as above.
 
 Naming a predecessor never changes which kills are evictions, which container is blamed for each, or a
 service's total time below strength.
@@ -154,17 +155,17 @@ words. They compare a replay with src/facts.stet, which says in the plainest way
 They cover the runs that finish, and don't rule out a crash. That the report and `--origins` print
 what was found is only tested.
 
-Who replaced whom is mostly only tested, so the proofs don't rule out a join that's missed, or made to
-the wrong copy of the service. The rules below for cascades and origins take the joins, and the blame,
-as they were found.
+Guessed joins are mostly only tested, so the proofs don't rule out one that's missed, or made to the
+wrong copy of the service. The rules below for cascades and origins take the joins, and the blame, as
+they were found.
 
 **Proved, for every log:**
 
 - A container replaces at most one predecessor, from the same service, and none is replaced twice. A
   container that's still running, or that was scaled down, is never replaced.
-- A placement is joined to the container that its `replaces` names, if that one is of the same service,
-  is dead, wasn't scaled down and isn't replaced yet. If it had a vacancy, that's the only one to close.
-  Finding the container from its name is only tested, and so is that the join lasts to the log's end.
+- When a name counts, the two containers are joined exactly if the named one has been evicted, upgraded
+  or crashed, and neither ever gets another partner. If it had a vacancy when it was named, that's the
+  only one to close. Finding the container from its name is only tested.
 - The evictions are exactly the kills whose reason is `evicted`, in order. Each has that kill's time,
   and its victim is the container that was killed, with the service and machine of its placement.
 - A machine's tenants are exactly the containers that the log has running on it, each with its latest

@@ -645,7 +645,7 @@ test "a container that a spare covered for can be named as a predecessor, hours 
   expect_result("", log, CommandResult { stdout })
 }
 
-test "naming a container that's running, scaled down or unknown, or null, fills the oldest vacancy"
+test "naming a survivor replaces nobody, and a scaled-down, unknown or null name is ignored"
     with scenarios {
   log = """
     0 limit m 100Gi
@@ -683,16 +683,16 @@ test "naming a container that's running, scaled down or unknown, or null, fills 
     OTHER EVICTIONS
       - 2027-01-08T10:00:20Z  a-1 (a) evicted from m, using 5.0 GiB of its 100.0 GiB
         cause: unknown; the log doesn't show the machine over its limit
-        replaced by a-7 on m after 10s
+        replaced by a-8 on m after 20s
       - 2027-01-08T10:00:21Z  a-2 (a) evicted from m, using 4.0 GiB of its 100.0 GiB
         cause: unknown; the log doesn't show the machine over its limit
-        replaced by a-8 on m after 19s
+        replaced by a-9 on m after 29s
       - 2027-01-08T10:00:22Z  a-3 (a) evicted from m, using 3.0 GiB of its 100.0 GiB
         cause: unknown; the log doesn't show the machine over its limit
-        replaced by a-9 on m after 28s
+        replaced by a-10 on m after 38s
       - 2027-01-08T10:00:23Z  a-4 (a) evicted from m, using 2.0 GiB of its 100.0 GiB
         cause: unknown; the log doesn't show the machine over its limit
-        replaced by a-10 on m after 37s
+        not replaced
 
     """
   expect_result("", log, CommandResult { stdout })

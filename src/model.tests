@@ -311,9 +311,7 @@ fn World.names_that_count(self, service: Int) -> Map<Text, Text> {
         and named.starts_with("s{service}")
         and earlier.any(other => other.contains(" place {named} "))
         and not earlier.any(other => other.ends_with(" kill {named} scale_down"))
-        and not earlier.any(
-          other => other.contains(" place s{service}") and other.ends_with(" replaces {named}")
-        ) {
+        and not namers.has(named) {
       namers[named] = namer
     }
   }

@@ -20,7 +20,10 @@ pub data Container {
   death: Death? = none,
   predecessor: Size? = none,
   successor: Size? = none,
-  cover: Size? = none,  // The spare that took its place, if that doesn't count as a replacement.
+  cover: Size? = none,  // The spare that took its place, if that wasn't guessed to replace it.
+  // The two ends of a `replaces` that counts. They're joined only once the named one is dead.
+  named: Size? = none,
+  named_by: Size? = none,
 }
 
 pub type Service {
@@ -52,8 +55,32 @@ pub type Service {
   claim every index, container in @containers { (container.successor else index + 1) > index }
   // A container that's still running, or that was scaled down, is never shown as replaced.
   claim every container in @containers { container.successor is none or is_replaceable(container) }
+  // A named container is replaced by the one that named it as soon as it can be, and by no other.
+  claim every index, container in @containers {
+    if container.named_by is some(namer) {
+      index < namer < @containers.size
+        and @containers[namer].named == index
+        and container.successor == if is_replaceable(container) { namer } else { none }
+    }
+  }
+  // And the one that named it replaces no other.
+  claim every index, container in @containers {
+    if container.named is some(named) {
+      named < index
+        and @containers[named].named_by == index
+        and (container.predecessor else named) == named
+    }
+  }
+  claim every method {
+    @containers.size >= old @containers.size
+      and every index, container in old @containers { @containers[index].named == container.named }
+  }
+  // No guess has been made yet about a spare, or about a container that has a vacancy.
+  claim every index, container in @containers {
+    index < @spares_from or container.predecessor is none or container.named is not none
+  }
   claim every index: Size {
-    if @vacancies.has(index) { awaits_replacement(@containers, index) }
+    if @vacancies.has(index) { may_be_vacant(@containers, index) }
   }
   claim @vacancies.size <= max(@wanted - @running, 0)
   claim @running == @containers.count(container => container.death is none)
@@ -64,10 +91,15 @@ spec fn is_replaceable(container: Container) -> Bool {
   container.death is some(death) and death.reason != :scale_down
 }
 
-spec fn awaits_replacement(containers: [Container], index: Size) -> Bool {
+spec fn may_be_vacant(containers: [Container], index: Size) -> Bool {
   index < containers.size
     and is_replaceable(containers[index])
-    and containers[index].successor is none
+    and (containers[index].successor is none or containers[index].named_by is not none)
+}
+
+// Whether a `replaces` that means this container counts.
+spec fn counts(container: Container) -> Bool {
+  container.named_by is none and (container.death is none or is_replaceable(container))
 }
 
 // Whether the two differ only in their links.
@@ -86,20 +118,23 @@ pub fn Service.scale(edit self, replicas: Replicas, at: Moment) {
   while @spare_count > max(@running - @wanted, 0) { _ = @promote_spare() }
 }
 
-// Adds a container, and returns its position. It replaces the one at `named`, if that can be
-// replaced, and otherwise fills the oldest vacancy if there is one.
+// Adds a container, and returns its position. It fills the vacancy of the one at `named`, if that
+// name counts, and otherwise the oldest.
 pub fn Service.place(edit self, name: Str, machine: Str, at: Moment, named: Size? = none) -> Size {
   require if named is some(index) { index < @containers.size }
   claim result == old @containers.size and @containers.size == result + 1
-  claim if named is some(index) and awaits_replacement(old @containers, index) {
-    @containers[result].predecessor == index
+  claim if named is some(index) and counts((old @containers)[index]) {
+    @containers[result].named == index
+  } else if (old @vacancies).oldest() is some(oldest) and @containers[oldest].named_by is none {
+    @containers[result].named is none and @containers[result].predecessor == oldest
   } else {
-    @containers[result].predecessor == (old @vacancies).oldest()
+    @containers[result].named is none and @containers[result].predecessor is none
   }
 
-  // If the predecessor had a vacancy, that's the only one to close. Any other closes only if there
-  // would be more than the copies that are missing.
-  claim if @containers[result].predecessor is some(filled) and (old @vacancies).has(filled) {
+  // If it fills a vacancy, that's the only one to close. Any other closes only if there would be
+  // more than the copies that are missing.
+  claim if (@containers[result].named else (old @vacancies).oldest()) is some(filled)
+      and (old @vacancies).has(filled) {
     every other: Size {
       @vacancies.has(other) == (other != filled and (old @vacancies).has(other))
     }
@@ -111,14 +146,16 @@ pub fn Service.place(edit self, name: Str, machine: Str, at: Moment, named: Size
   claim every i in 0..result { is_same_life(@containers[i], (old @containers)[i]) }
   claim @running == old @running + 1 and @shortages.continues(old @shortages, at)
 
-  chosen = @choose_predecessor(named)
   index = @containers.size
   @containers.push(Container { name, machine, placed_at: at })
   @running += 1
   if @running > @wanted { @spare_count += 1 } else { @spares_from = @containers.size }
-  if chosen is some(predecessor) {
-    join(edit @containers, predecessor, index)
+  if named is some(predecessor) and can_be_named(@containers[predecessor]) {
+    believe(edit @containers, predecessor, index)
     @vacancies.close(predecessor)
+  } else if @vacancies.oldest() is some(oldest) {
+    if @containers[oldest].named_by is none { join(edit @containers, oldest, index) }
+    @vacancies.close(oldest)
   }
 
   @vacancies.limit_to(@wanted - @running)  // A named predecessor may have had no vacancy.
@@ -126,14 +163,16 @@ pub fn Service.place(edit self, name: Str, machine: Str, at: Moment, named: Size
   index
 }
 
-fn Service.choose_predecessor(self, named: Size?) -> Size? {
-  if named is some(index) and can_be_replaced(@containers[index]) { return index }
-  @vacancies.oldest()
+fn can_be_named(container: Container) -> Bool {
+  container.named_by is none and container.death?.reason != :scale_down
 }
 
-fn can_be_replaced(container: Container) -> Bool {
-  death = container.death else return false
-  death.reason != :scale_down and container.successor is none
+// Takes a placement's word for its predecessor, in place of any guess.
+fn believe(edit containers: [Container], named: Size, namer: Size) {
+  containers[namer].named = named
+  containers[named].named_by = namer
+  if containers[named].successor is some(guessed) { containers[guessed].predecessor = none }
+  if containers[named].death is not none { join(edit containers, named, namer) }
 }
 
 // `opened_at` is the time of the log's opening placements.
@@ -147,6 +186,10 @@ pub fn Service.kill(edit self, index: Size, death: Death, opened_at: Moment?) {
   }
 
   @containers[index].death = death
+  if @containers[index].named_by is some(namer) and death.reason != :scale_down {
+    join(edit @containers, index, namer)
+  }
+
   @running -= 1
   @shortages.record(death.at, @running < @wanted, @vacancies.oldest())
   if index >= @spares_from {
@@ -187,7 +230,7 @@ pub fn Service.succession(self, first: Size) -> List<Size> {
 // An upgrade is known well ahead of time, and an eviction a little. A crash isn't, but a log's
 // clock may be too coarse to show that a replacement came after the death that it answered.
 fn was_placed_for(spare: Container, dead: Container, death: Death, opened_at: Moment?) -> Bool {
-  if spare.predecessor is not none { return false }  // Its placement named another container.
+  if spare.named is not none or dead.named_by is not none { return false }
 
   head_start = death.at - spare.placed_at
 

@@ -139,22 +139,43 @@ test "naming a container with no vacancy cancels the newest, but only if there a
   expect service.joins() == if has_room { [(0, 3), (1, 4), (2, 5)] } else { [(0, 3), (1, 4)] }
 }
 
-test "naming a container that's running, scaled down or already replaced changes nothing" {
+test "naming a container that's scaled down or already named changes nothing" {
   var service = service_of(4)
   service.kill_at(1, 1, :scale_down)
   service.kill_at(2, 2, :evicted)
-  service.place_at(3, named: each<Size?>(none, 2))
+  service.place_at(3, named: 2)
   service.kill_at(4, 3, :crash)
-  service.place_at(5, named: each(0, 1, 2))
+  service.place_at(5, named: each(1, 2))
   expect service.joins() == [(2, 4), (3, 5)]
 }
 
-test "a container that an early replacement took over from isn't replaced again" {
+test "a running container that's named is replaced when it dies, unless it's scaled down" {
+  var service = service_of(2)
+  service.place_at(1, named: 1)
+  service.kill_at(2, 0, :upgrade)
+  expect service.joins().is_empty() and service.containers[0].cover == 2
+
+  reason = each(Reason.all)
+  service.kill_at(9, 1, reason)
+  expect service.joins() == if reason is :scale_down { [] } else { [(1, 2)] }
+}
+
+test "a copy that fills a named container's vacancy replaces nobody" {
+  var service = service_of(3)
+  service.kill_at(1, 0, :crash)
+  service.place_at(2, named: 1)
+  service.kill_at(3, 1, :evicted)
+  service.kill_at(4, 2, :evicted)
+  for at in 5..7 { service.place_at(at) }
+  expect service.joins() == [(1, 3), (2, 5)]
+}
+
+test "a name takes a container from the early replacement that was guessed for it" {
   var service = service_of(1)
   _ = service.place("api", "n", minute(1))
   service.kill_at(2, 0, each(Reason.evicted, Reason.upgrade))
   service.place_at(3, named: 0)
-  expect service.joins() == [(0, 1)]
+  expect service.joins() == [(0, 2)]
 }
 
 test "a spare that named its predecessor only covers for the next to die" {
