@@ -89,3 +89,28 @@ test "samples do end an overload if they're apart in time, or another change com
   later = each("3 sample old-2 6", "2 place new-2 m 0\n2 sample old-2 6")
   expect causes(["1 place new-1 m 4", "2 sample old-1 1", later, evict]) == "growth of old-2 by 4"
 }
+
+type Small = Int where 0 <= it <= 40
+type Tiny = Int where 0 <= it <= 3
+
+// Random logs seldom come near these edges, so this draws only logs of that shape.
+test "an arrival that fitted is blamed exactly if it's recent, and dwarfs the growth" (
+  memory: Small,
+  room: Tiny,
+  excess: Tiny,
+) {
+  growth = room + excess + 1
+  age = each(0s, 5m, 5m + 1us)
+  found = causes(
+    [
+      "0 limit m {7 + memory + room}",
+      "1 place new-1 m {memory}",
+      "{1m + age} sample old-1 {5 + growth}",
+      evict,
+    ],
+    window: each(0s, 1h),
+  )
+  is_blamed = age <= 5m and memory > 4 * growth
+  expect found
+    == if is_blamed { "arrival of new-1 with {memory}" } else { "growth of old-1 by {growth}" }
+}

@@ -43,6 +43,7 @@ pub data Ouster { victim: Pod, minute: Int, used: Int, limit: Int, why: Why }
 pub data World {
   minute_length: Duration,
   window: Int,
+  is_steady: Bool,  // Whether memory changes only a little from one sample to the next.
   pictures: List<Picture>,
   script: List<Text>,
   evictions: List<Ouster>,
@@ -91,7 +92,8 @@ pub fn random_world(seed: u64) -> World {
   var now = Picture { minute: 0, limits: [12; 3], wanted: [2; services], pods: [] }
   window = windows[rng.below(windows.size)]
   minute_length = minute_lengths[rng.below(minute_lengths.size)]
-  var world = World { minute_length, window, pictures: [], script: [], evictions: [] }
+  is_steady = rng.below(3) == 0
+  var world = World { minute_length, window, is_steady, pictures: [], script: [], evictions: [] }
   for machine in 0..3 { world.add(now, "limit m{machine} 12", machine) }
   for service in 0..services { world.add(now, "scale s{service} 2") }
 
@@ -170,7 +172,12 @@ fn World.random_event(edit self, edit now: Picture, edit rng: random.Rng) {
     machine = now.pods[index].machine
     for other in 0..now.pods.size {
       if other != index and not (is_pointed and now.pods[other].machine == machine) { continue }
-      now.pods[other].memory = rng.below(9)
+      now.pods[other].memory = if @is_steady {
+        max(now.pods[other].memory + rng.below(3) - 1, 0)
+      } else {
+        rng.below(9)
+      }
+
       @add(now, "sample {now.pods[other].name} {now.pods[other].memory}", machine)
     }
 
@@ -184,7 +191,7 @@ fn World.random_event(edit self, edit now: Picture, edit rng: random.Rng) {
   pod = now.pods.remove(index)
   reason = ["evicted", "evicted", "evicted", "upgrade", "scale_down", "crash"][rng.below(6)]
   if reason == "evicted" {
-    why = cause(@pictures, pod.machine, @window)
+    why = cause(@pictures, pod.machine, @window, @minute_length)
     used = now.used(pod.machine) + pod.memory
     limit = now.limits[pod.machine]
     @evictions.push(Ouster { victim: pod, minute: now.minute, used, limit, why })
@@ -217,7 +224,7 @@ fn is_opening(pictures: [Picture], index: Int) -> Bool {
   pictures.first_where(picture => not picture.pods.is_empty())?.minute == pictures[index].minute
 }
 
-fn cause(pictures: [Picture], machine: Int, window: Int) -> Why {
+fn cause(pictures: [Picture], machine: Int, window: Int, minute_length: Duration) -> Why {
   now = pictures[pictures.size - 1]
   excess = now.excess(machine)
   if excess <= 0 { return :unknown }
@@ -238,6 +245,17 @@ fn cause(pictures: [Picture], machine: Int, window: Int) -> Why {
   top = tenants.max_by(pod => (growth(pictures, pod, start), pod.born))
     else panic("an overloaded machine has a tenant")
   bytes = growth(pictures, top, start)
+  recent = tenants.filter(pod => {
+    age = minute_length * (pictures[overload].minute - pictures[pod.born].minute)
+    age <= 5m and not is_opening(pictures, pod.born)
+  })
+
+  if recent.max_by(pod => (pod.memory, pod.born)) is some(pod)
+      and pod.memory >= excess
+      and pod.memory > 4 * bytes {
+    return :blamed(Blame { pod, bytes: pod.memory, is_arrival: true, overload })
+  }
+
   if bytes >= excess {
     return :blamed(Blame { pod: top, bytes, is_arrival: false, overload })
   }
@@ -792,6 +810,12 @@ test "the random logs have every kind of cause, and cascades" {
   kinds = ["arrival", "growth", "limit", "shared", "from start", "unknown"]
   expect kinds.all(kind => causes.count(kind) >= 5)
   expect cascade_count >= 20
+}
+
+test "the random logs have arrivals that are blamed though they fitted" {
+  worlds = List.filled_by(200, seed => random_world(u64(seed)))
+  blames = worlds.flat_map(world => world.evictions.filter_map(ouster => ouster.blame()))
+  expect blames.count(blame => blame.is_arrival and blame.pod.born < blame.overload) >= 20
 }
 
 test "the random logs have early replacements and covers" {
