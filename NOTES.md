@@ -42,8 +42,10 @@ None.
   the later placement, even among the opening ones.
 - An opening placement is never counted in "arrivals added". If an overload has lasted since their
   instant, and no cause is enough by itself, the cause adds "already over its limit when the log began".
-- An arrival that fitted isn't blamed when a neighbor then grows, and nor is a lowered limit that the
-  machine still fitted under. The growth is blamed, however small.
+- A lowered limit that the machine still fitted under isn't blamed when a tenant then grows, however
+  little.
+- A recent arrival is also judged by its memory at the eviction. The growth that it's compared with is
+  measured as for blaming growth, so that does depend on `--window`.
 - A blamed arrival is shown with the memory of its placement, and with what it grew or shrank to, if
   that prints differently. Where no one container is blamed, what an arrival gained after its
   placement counts as growth.

@@ -115,10 +115,20 @@ within the limit, the cause is unknown. Otherwise it's the first of these that i
 1. A container that didn't fit when it arrived, if the machine would be within its limit without it.
    The opening placements were already there, so only their growth can be blamed.
 2. A limit that was lowered as the machine went over it, or since. It counts from its highest point.
-3. The tenant that grew the most, measured from its lowest point since `--window` before the machine
+3. A recent arrival, even one that fitted. Of the tenants placed no earlier than 5 minutes before the
+   overload began, whatever `--window` is, this is the one that holds the most memory, or the later in a
+   tie. Opening placements are left out. It's blamed if the machine would be within its limit without
+   it, and it holds more than four times the largest growth of any tenant, itself included.
+4. The tenant that grew the most, measured from its lowest point since `--window` before the machine
    went over its limit.
 
-If none is enough, no one container is blamed, and the report says what each of the three did.
+If none is enough, no one container is blamed, and the report says what arrivals, growth and the limit
+each did.
+
+A log can't prove the third cause, so its rule is a simple one, with limits. It blames an arrival even
+if the neighbor would have gone on growing until it filled the machine alone. It misses one that came
+just over 5 minutes before, or that shares the machine with any tenant that grew by a quarter of its
+size. That includes the arrival itself, if it started small and filled up.
 
 **Cascades.** One eviction leads to another when the first victim's replacement is blamed for the
 second: for arriving, or for growth that overloaded the machine within `--window` of its move.
@@ -172,7 +182,8 @@ they were found.
   memory. An eviction records their total and the machine's latest limit, from just before the kill.
 - An arrival is blamed only if it's running on the victim's machine, which is over its limit, and the
   log's other containers there would fit. It's never one of the opening placements. Finding out which
-  containers didn't fit when they arrived, and choosing among them, is only tested.
+  containers didn't fit when they arrived, or are recent and large enough, and choosing among them, is
+  only tested.
 - Grouping related evictions neither loses nor repeats one. A step of a cascade is linked only to an
   earlier step that led to it, as described under Cascades. That no such link is left out, and which
   other evictions share a cascade, is only tested.

@@ -2,6 +2,11 @@
 import ./machine { Machine, Overload, Tenant }
 import ./service { ContainerId }
 
+// An arrival that fitted can be blamed if it came no longer than this before the overload, and
+// holds more than this many times the largest growth.
+const max_arrival_age = 5m
+const growth_multiple = 4
+
 pub data Culprit {
   id: ContainerId,
   bytes: Int,  // Its growth, or for an arrival, all of its memory at the eviction.
@@ -58,6 +63,10 @@ pub fn diagnose(machine: Machine, window: Duration, opened_at: Moment?) -> Cause
   if machine.used <= overload.highest_limit { return :limit_cut(overload.highest_limit) }
 
   start = overload.since - window
+  if recent_arrival(machine, overload, start, opened_at) is some(culprit) {
+    return :arrival(culprit)
+  }
+
   if decisive_growth(machine, overload, start) is some(culprit) { return :growth(culprit) }
 
   var arrived = 0, grown = 0
@@ -87,6 +96,10 @@ fn would_fit_without(machine: Machine, bytes: Int) -> Bool { machine.used - byte
 
 // Returns the first arrival that didn't fit, and without which the rest would.
 fn decisive_arrival(machine: Machine, overload: Overload, opened_at: Moment?) -> Culprit? {
+  claim result is not none or every _, tenant in machine.tenants {
+    not did_not_fit(tenant, overload, opened_at) or machine.used - tenant.memory > machine.limit
+  }
+
   var first: Culprit? = none, first_arrival = 0
   for id, tenant in machine.tenants {
     if not did_not_fit(tenant, overload, opened_at)
@@ -101,6 +114,32 @@ fn decisive_arrival(machine: Machine, overload: Overload, opened_at: Moment?) ->
   }
 
   first
+}
+
+// Returns the largest recent arrival, if the rest would fit without it and no growth comes near its
+// size. A tie goes to the later one.
+fn recent_arrival(
+  machine: Machine,
+  overload: Overload,
+  start: Moment,
+  opened_at: Moment?,
+) -> Culprit? {
+  var largest: Culprit? = none, largest_rank = (0, 0), most_growth = 0
+  for id, tenant in machine.tenants {
+    most_growth = max(most_growth, tenant.growth_since(start))
+    if tenant.placed_at == opened_at or overload.since - tenant.placed_at > max_arrival_age {
+      continue
+    }
+
+    if largest is none or (tenant.memory, tenant.arrival) > largest_rank {
+      largest = Culprit { id, bytes: tenant.memory, placed_with: tenant.placed_with, overload }
+      largest_rank = (tenant.memory, tenant.arrival)
+    }
+  }
+
+  culprit = try largest
+  dwarfs_growth = culprit.bytes > i128(most_growth) * growth_multiple
+  if dwarfs_growth and would_fit_without(machine, culprit.bytes) { culprit } else { none }
 }
 
 // Returns the tenant that grew the most, if the machine would fit without that growth. A tie goes

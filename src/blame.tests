@@ -52,8 +52,37 @@ test "of two arrivals that are each enough, the one that tipped the machine is b
   expect causes(["1 place new-1 m 2", "2 place new-2 m 2", evict]) == "arrival of new-2 with 2"
 }
 
-test "an arrival that fitted isn't blamed for a neighbor's growth" {
+test "an arrival that fitted isn't blamed for a neighbor's growth that comes near its size" {
   expect causes(["1 place new-1 m 3", "2 sample old-1 6", evict]) == "growth of old-1 by 1"
+}
+
+test "of the recent arrivals, the largest is blamed, or the later in a tie" {
+  (first, second, blamed) = each((9, 8, 1), (8, 9, 2), (9, 9, 2))
+  expect causes([
+    "0 limit m {7 + first + second}",
+    "1 place new-1 m {first}",
+    "2 place new-2 m {second}",
+    "3 sample old-1 6",
+    evict,
+  ]) == "arrival of new-{blamed} with 9"
+}
+
+test "a recent arrival's own growth counts against blaming its arrival" {
+  expect causes(["0 limit m 15", "1 place new-1 m 7", "2 sample new-1 9", evict])
+    == "arrival of new-1 with 9"
+  expect causes(["0 limit m 15", "1 place new-1 m 6", "2 sample new-1 9", evict])
+    == "growth of new-1 by 3"
+}
+
+test "an opening placement isn't a recent arrival, and a lowered limit comes before one" {
+  expect causes(["-90 limit m 16", "-90 place new-1 m 9", "-89 sample old-1 6", evict])
+    == "growth of old-1 by 1"
+  expect causes(["0 limit m 16", "1 place new-1 m 9", "2 limit m 15", evict]) == "cut from 16"
+}
+
+test "growth may be too large to multiply" {
+  expect causes(["1 place new-1 m 3", "2 sample old-1 {1 << 62}", evict])
+    == "growth of old-1 by {(1 << 62) - 5}"
 }
 
 test "a steady leak is blamed, and not the small rise that tipped the machine" {

@@ -20,7 +20,7 @@ test "one overload with two victims isn't a repeat" {
 
 test "a service's offenses add up over its containers and machines" {
   later = """
-    4 sample hog-1 11
+    4 sample hog-1 12
     5 kill hog-1 evicted
     6 place hog-2 m 9
     7 kill a-3 evicted
