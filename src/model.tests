@@ -38,7 +38,17 @@ pub type Why =
   | shared(arrived: Int, grown: Int, cut_from: Int?, is_from_start: Bool)
   | unknown
 
-pub data Ouster { victim: Pod, minute: Int, used: Int, limit: Int, why: Why }
+// `judged` is the position of the picture that `why` is about. `minutes_since_over` is set if
+// that's from an overload that had ended.
+pub data Ouster {
+  victim: Pod,
+  minute: Int,
+  used: Int,
+  limit: Int,
+  why: Why,
+  judged: Int,
+  minutes_since_over: Int?,
+}
 
 pub data World {
   minute_length: Duration,
@@ -191,13 +201,40 @@ fn World.random_event(edit self, edit now: Picture, edit rng: random.Rng) {
   pod = now.pods.remove(index)
   reason = ["evicted", "evicted", "evicted", "upgrade", "scale_down", "crash"][rng.below(6)]
   if reason == "evicted" {
-    why = cause(@pictures, pod.machine, @window, @minute_length)
+    last_over = @just_ended_overload(pod, now.minute)
+    judged = last_over else @pictures.size - 1
+    minutes_since_over = last_over.map(over => now.minute - @pictures[over + 1].minute)
+    why = cause(@pictures[..judged + 1], pod.machine, @window, @minute_length)
     used = now.used(pod.machine) + pod.memory
     limit = now.limits[pod.machine]
-    @evictions.push(Ouster { victim: pod, minute: now.minute, used, limit, why })
+    @evictions.push(Ouster {
+      victim: pod,
+      minute: now.minute,
+      used,
+      limit,
+      why,
+      judged,
+      minutes_since_over,
+    })
   }
 
   @add(now, "kill {pod.name} {reason}", pod.machine)
+}
+
+// Returns the position of the last picture in which the victim's machine was over its limit, if the
+// victim is in it, and the overload has ended in the last 60 seconds.
+fn World.just_ended_overload(self, victim: Pod, minute: Int) -> Int? {
+  for index, picture in reverse @pictures {
+    if picture.excess(victim.machine) <= 0 or is_mid_scrape(@pictures, index, victim.machine) {
+      continue
+    }
+
+    end = try @pictures.get(index + 1)
+    is_recent = @minute_length * (minute - end.minute) <= 60s
+    return if is_recent and picture.pods.any(pod => pod.name == victim.name) { index } else { none }
+  }
+
+  none
 }
 
 // Returns the position of the last picture in which the machine was within its limit.
@@ -541,11 +578,11 @@ test "a container that was running when the log began is never said to have arri
   }
 }
 
-// Returns the limits that a pod's machine had, from when it last fitted until the pod's eviction.
-fn World.limits_before_evicting(self, pod: Pod) -> List<Int> {
-  kill = @script.find_where(line => line.contains(" kill {pod.name} ")) else panic("it was killed")
-  last_fit = last_fit_of(@pictures[..kill], pod.machine)
-  @pictures[last_fit..kill].map(picture => picture.limits[pod.machine])
+// Returns the limits that the victim's machine had, from when it last fitted until it was judged.
+fn World.limits_before(self, ouster: Ouster) -> List<Int> {
+  pictures = @pictures[..ouster.judged + 1]
+  machine = ouster.victim.machine
+  pictures[last_fit_of(pictures, machine)..].map(picture => picture.limits[machine])
 }
 
 test "an eviction that's blamed on no container names any limit that was taken away" (seed: u64) {
@@ -555,12 +592,29 @@ test "an eviction that's blamed on no container names any limit that was taken a
     if ouster.blame() is not none { continue }
     heading = lines.find_where(line => line.contains("Z  {ouster.victim.name} ("))
       else panic("every eviction is reported")
-    highest = world.limits_before_evicting(ouster.victim).max() else panic("a machine has a limit")
-    if highest > ouster.limit {
+    limits = world.limits_before(ouster)
+    highest = limits.max() else panic("a machine has a limit")
+    if highest > limits[limits.size - 1] {
       expect lines[heading + 1].ends_with("limit was lowered from {highest} B")
     } else {
       expect not lines[heading + 1].contains("lowered")
     }
+  }
+}
+
+// This compares two replays, so it holds whatever the rules for blame are.
+test "an eviction just after an overload has the cause that one just before its end would" (
+  seed: u64,
+) {
+  world = random_world(seed)
+  found = world.replay()
+  for index, ouster in world.evictions {
+    if ouster.minutes_since_over is none { continue }
+    end = world.script[ouster.judged + 1].cut(' ').0
+    script = world.script[..ouster.judged + 1] + ["{end} kill {ouster.victim.name} evicted"]
+    sooner = World { ..world, script }.replay().evictions
+    expect sooner.last() is some(last) and last.used > last.limit
+    expect found.evictions[index].cause == sooner.last()?.cause
   }
 }
 
@@ -816,6 +870,17 @@ test "the random logs have arrivals that are blamed though they fitted" {
   worlds = List.filled_by(200, seed => random_world(u64(seed)))
   blames = worlds.flat_map(world => world.evictions.filter_map(ouster => ouster.blame()))
   expect blames.count(blame => blame.is_arrival and blame.pod.born < blame.overload) >= 20
+}
+
+test "the random logs have evictions after overloads that were ended in every way" {
+  endings = List.filled_by(60, seed => random_world(u64(seed))).flat_map(world => {
+    world.evictions
+      .filter(ouster => ouster.minutes_since_over is not none)
+      .map(ouster => copy world.script[ouster.judged + 1])
+  })
+
+  kinds = [" limit ", " sample ", " evicted", " crash"]
+  expect kinds.all(kind => endings.count(line => line.contains(kind)) >= 5)
 }
 
 test "the random logs have early replacements and covers" {

@@ -140,8 +140,9 @@ fn step_text(world: World, lives: [Life], bullet: Str, link: Link) -> Text {
   }
 
   indent = " ".repeat(bullet.size)
+  earlier = ouster.minutes_since_over.map(gap => ", but over it {span(world, gap)} earlier")
   "{bullet}{instant(world, ouster.minute)}  {label(ouster.victim)} evicted from m{ouster.victim.machine}, "
-    + "{usage(ouster.used, ouster.limit)}\n"
+    + "{usage(ouster.used, ouster.limit)}{earlier else ""}\n"
     + "{indent}cause: {cause}\n{indent}{outcome(world, lives, ouster)}\n"
 }
 
