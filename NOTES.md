@@ -6,7 +6,8 @@ None.
 ## Rules that must always hold
 1. A container replaces at most one predecessor, from the same service, and nobody is replaced twice.
 2. Planned upgrades and deliberate scaling down never count as evictions.
-3. An arrival is blamed only if the machine would have been within its limit without it.
+3. An arrival is blamed only if the machine, when it was over its limit, would have been within it
+   without that arrival.
 4. Every eviction is reported exactly once, and one is said to have led to another only if its
    victim's replacement is blamed for the other.
 5. A service's time below strength is exactly the time when it ran fewer containers than it wanted.
@@ -38,13 +39,13 @@ None.
   evicted spare is "not replaced" unless it's named, and so is an eviction that leaves its service at
   strength with no spare.
 - An arrival "didn't fit" if the machine has been over its limit ever since, and it's judged by its
-  memory at the eviction. Of several that are each enough, the first is blamed. A tie in growth goes to
-  the later placement, even among the opening ones.
+  memory at the eviction, or just before the overload's end if that came first. Of several that are each
+  enough, the first is blamed. A tie in growth goes to the later placement, even among the opening ones.
 - An opening placement is never counted in "arrivals added". If an overload has lasted since their
   instant, and no cause is enough by itself, the cause adds "already over its limit when the log began".
 - A lowered limit that the machine still fitted under isn't blamed when a tenant then grows, however
   little.
-- A recent arrival is also judged by its memory at the eviction. The growth that it's compared with is
+- A recent arrival is judged by its memory at that same moment. The growth that it's compared with is
   measured as for blaming growth, so that does depend on `--window`.
 - A blamed arrival is shown with the memory of its placement, and with what it grew or shrank to, if
   that prints differently. Where no one container is blamed, what an arrival gained after its

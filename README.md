@@ -110,7 +110,7 @@ Naming a predecessor never changes which kills are evictions, which container is
 service's total time below strength.
 
 **Causes.** A machine's use is the sum of its tenants' latest memory, the victim's included. If that's
-within the limit, the cause is unknown. Otherwise it's the first of these that is enough by itself:
+over the limit, the cause is the first of these that is enough by itself:
 
 1. A container that didn't fit when it arrived, if the machine would be within its limit without it.
    The opening placements were already there, so only their growth can be blamed.
@@ -129,6 +129,16 @@ A log can't prove the third cause, so its rule is a simple one, with limits. It 
 if the neighbor would have gone on growing until it filled the machine alone. It misses one that came
 just over 5 minutes before, or that shares the machine with any tenant that grew by a quarter of its
 size. That includes the arrival itself, if it started small and filled up.
+
+A machine may be back within its limit by the time of a kill, if the victim frees memory as it shuts
+down, or another victim went first. If its last overload ended at most 60 seconds before, and the victim
+was a tenant just before it ended, the eviction belongs to that overload. Its cause is the one that it
+would have had just before that end, even if the culprit has since died, and its first line adds, say,
+`but over it 2s earlier`. Otherwise the cause is unknown.
+
+The log can't prove that link either. An eviction for some other reason, such as a drain, is blamed on
+an overload that happened to end in the minute before. A victim that takes longer than that to shut down
+still gets an unknown cause, and so does one whose overload fell between two samples.
 
 **Cascades.** One eviction leads to another when the first victim's replacement is blamed for the
 second: for arriving, or for growth that overloaded the machine within `--window` of its move.
@@ -180,8 +190,11 @@ they were found.
   and its victim is the container that was killed, with the service and machine of its placement.
 - A machine's tenants are exactly the containers that the log has running on it, each with its latest
   memory. An eviction records their total and the machine's latest limit, from just before the kill.
-- An arrival is blamed only if it's running on the victim's machine, which is over its limit, and the
-  log's other containers there would fit. It's never one of the opening placements. Finding out which
+- An eviction has a cause whenever its machine is over its limit. A cause is always about the last
+  moment that the log has the machine over it, which is at most 60 seconds before. That a machine that's
+  back within its limit gets a cause, and only for a victim that was there, is only tested.
+- An arrival is blamed only if it was running on the victim's machine at that moment, and the log's other
+  containers there would have fitted. It's never one of the opening placements. Finding out which
   containers didn't fit when they arrived, or are recent and large enough, and choosing among them, is
   only tested.
 - Grouping related evictions neither loses nor repeats one. A step of a cascade is linked only to an
@@ -217,4 +230,4 @@ origins against the printed report, repeat a random placement or kill, and end a
 sample. Half of the logs have `replaces`. The tests replay a log with and without it, to check that no
 blame moves, and with its names used again, to check whom it means. Those logs are small, and otherwise
 never use a name twice, so other bad lines, other skipped samples and the printing of reused names have
-only examples. A script runs two logs of a million events through the built program.
+only examples. A script runs three logs of up to a million events through the built program.

@@ -1,11 +1,38 @@
 // Decides what used up a machine's memory.
-import ./machine { Machine, Overload, Tenant }
+import ./events { ByteCount }
 import ./service { ContainerId }
 
 // An arrival that fitted can be blamed if it came no longer than this before the overload, and
 // holds more than this many times the largest growth.
 const max_arrival_age = 5m
 const growth_multiple = 4
+
+// An unbroken stretch of time over the limit.
+pub data Overload {
+  number: Int,  // Tells a machine's overloads apart, since two may begin in one instant.
+  since: Moment,
+  highest_limit: ByteCount,  // Counting the one from just before it began.
+  arrivals_before: Int,
+}
+
+// A tenant as it was in a scene. Its growth is from the window before the overload began.
+pub data Suspect {
+  id: ContainerId,
+  memory: ByteCount,
+  growth: Int,
+  placed_at: Moment,
+  placed_with: ByteCount,
+  arrival: Int,
+}
+
+// A machine that was over its limit, just before a change at `until`.
+pub data Scene {
+  overload: Overload,
+  until: Moment,
+  used: ByteCount,
+  limit: ByteCount,
+  suspects: List<Suspect>,
+}
 
 pub data Culprit {
   id: ContainerId,
@@ -29,131 +56,92 @@ pub fn Cause.culprit(self) -> Culprit? {
   }
 }
 
-// Call this just before an eviction, while the victim is still a tenant. Growth is measured from
-// `window` before the machine went over its limit. `opened_at` is the time of the log's opening
-// placements.
-pub fn diagnose(machine: Machine, window: Duration, opened_at: Moment?) -> Cause {
-  // An arrival is blamed only if the machine is over its limit, and the other tenants would fit.
+// `opened_at` is the time of the log's opening placements.
+pub fn diagnose(scene: Scene, opened_at: Moment?) -> Cause {
+  // An arrival is blamed only if the other tenants would fit, and is never an opening placement.
   claim if result is :arrival(culprit) {
-    machine.tenants.has(culprit.id)
-      and culprit.bytes == machine.tenants[culprit.id].memory
-      and total(machine) > machine.limit
-      and total(machine) - machine.tenants[culprit.id].memory <= machine.limit
+    any suspect in scene.suspects {
+      suspect.id == culprit.id
+        and suspect.memory == culprit.bytes
+        and scene.used - suspect.memory <= scene.limit
+        and suspect.placed_at != opened_at
+    }
   }
-
-  // It's never one of the opening placements.
-  claim if result is :arrival(culprit) { machine.tenants.get(culprit.id)?.placed_at != opened_at }
 
   // And one is blamed whenever that's so of a later tenant that didn't fit.
-  claim if machine.overload is some(overload) {
-    every _, tenant in machine.tenants {
-      if tenant.placed_at != opened_at
-          and tenant.arrival >= overload.arrivals_before
-          and total(machine) - tenant.memory <= machine.limit {
-        result is :arrival(_)
-      }
+  claim every suspect in scene.suspects {
+    if suspect.placed_at != opened_at
+        and suspect.arrival >= scene.overload.arrivals_before
+        and scene.used - suspect.memory <= scene.limit {
+      result is :arrival(_)
     }
   }
 
-  // Nothing is blamed on a machine that has room.
-  claim (result is :within_limit) == (total(machine) <= machine.limit)
+  claim result is not :within_limit
 
-  overload = machine.overload else return :within_limit
-  if decisive_arrival(machine, overload, opened_at) is some(culprit) { return :arrival(culprit) }
-  if machine.used <= overload.highest_limit { return :limit_cut(overload.highest_limit) }
-
-  start = overload.since - window
-  if recent_arrival(machine, overload, start, opened_at) is some(culprit) {
-    return :arrival(culprit)
+  overload = scene.overload
+  if decisive_arrival(scene, opened_at) is some(first) {
+    return :arrival(blame(first, first.memory, overload))
   }
 
-  if decisive_growth(machine, overload, start) is some(culprit) { return :growth(culprit) }
+  if scene.used <= overload.highest_limit { return :limit_cut(overload.highest_limit) }
+
+  // A tie in growth goes to the later arrival.
+  grower = scene.suspects.max_by(suspect => (suspect.growth, suspect.arrival))
+    else panic("a machine that's over its limit has a tenant")
+  if largest_recent_arrival(scene, opened_at) is some(recent)
+      and would_fit_without(scene, recent.memory)
+      and recent.memory > i128(grower.growth) * growth_multiple {
+    return :arrival(blame(recent, recent.memory, overload))
+  }
+
+  if would_fit_without(scene, grower.growth) {
+    return :growth(blame(grower, grower.growth, overload))
+  }
 
   var arrived = 0, grown = 0
-  for _, tenant in machine.tenants {
-    if did_not_fit(tenant, overload, opened_at) {
-      brought = min(tenant.placed_with, tenant.memory)
+  for suspect in scene.suspects {
+    if did_not_fit(suspect, overload, opened_at) {
+      brought = min(suspect.placed_with, suspect.memory)
       arrived += brought
-      grown += tenant.memory - brought
+      grown += suspect.memory - brought
     } else {
-      grown += tenant.growth_since(start)
+      grown += suspect.growth
     }
   }
 
-  cut_from = if overload.highest_limit > machine.limit { overload.highest_limit } else { none }
+  cut_from = if overload.highest_limit > scene.limit { overload.highest_limit } else { none }
   :shared(arrived, grown, cut_from, overload.since == opened_at)
 }
 
-spec fn total(machine: Machine) -> Int { machine.tenants.values().sum(tenant => tenant.memory) }
+fn blame(suspect: Suspect, bytes: Int, overload: Overload) -> Culprit {
+  Culprit { id: suspect.id, bytes, placed_with: suspect.placed_with, overload }
+}
 
 // Whether the machine has been over its limit ever since this tenant arrived. An opening placement
 // isn't an arrival, since it stands for a container that was already running.
-fn did_not_fit(tenant: Tenant, overload: Overload, opened_at: Moment?) -> Bool {
-  tenant.placed_at != opened_at and tenant.arrival >= overload.arrivals_before
+fn did_not_fit(suspect: Suspect, overload: Overload, opened_at: Moment?) -> Bool {
+  suspect.placed_at != opened_at and suspect.arrival >= overload.arrivals_before
 }
 
-fn would_fit_without(machine: Machine, bytes: Int) -> Bool { machine.used - bytes <= machine.limit }
+fn would_fit_without(scene: Scene, bytes: Int) -> Bool { scene.used - bytes <= scene.limit }
 
 // Returns the first arrival that didn't fit, and without which the rest would.
-fn decisive_arrival(machine: Machine, overload: Overload, opened_at: Moment?) -> Culprit? {
-  claim result is not none or every _, tenant in machine.tenants {
-    not did_not_fit(tenant, overload, opened_at) or machine.used - tenant.memory > machine.limit
-  }
-
-  var first: Culprit? = none, first_arrival = 0
-  for id, tenant in machine.tenants {
-    if not did_not_fit(tenant, overload, opened_at)
-        or not would_fit_without(machine, tenant.memory) {
-      continue
-    }
-
-    if first is none or tenant.arrival < first_arrival {
-      first = Culprit { id, bytes: tenant.memory, placed_with: tenant.placed_with, overload }
-      first_arrival = tenant.arrival
-    }
-  }
-
-  first
+fn decisive_arrival(scene: Scene, opened_at: Moment?) -> Suspect? {
+  scene.suspects
+    .filter(
+      suspect => did_not_fit(suspect, scene.overload, opened_at)
+        and would_fit_without(scene, suspect.memory)
+    )
+    .min_by(suspect => suspect.arrival)
 }
 
-// Returns the largest recent arrival, if the rest would fit without it and no growth comes near its
-// size. A tie goes to the later one.
-fn recent_arrival(
-  machine: Machine,
-  overload: Overload,
-  start: Moment,
-  opened_at: Moment?,
-) -> Culprit? {
-  var largest: Culprit? = none, largest_rank = (0, 0), most_growth = 0
-  for id, tenant in machine.tenants {
-    most_growth = max(most_growth, tenant.growth_since(start))
-    if tenant.placed_at == opened_at or overload.since - tenant.placed_at > max_arrival_age {
-      continue
-    }
-
-    if largest is none or (tenant.memory, tenant.arrival) > largest_rank {
-      largest = Culprit { id, bytes: tenant.memory, placed_with: tenant.placed_with, overload }
-      largest_rank = (tenant.memory, tenant.arrival)
-    }
-  }
-
-  culprit = try largest
-  dwarfs_growth = culprit.bytes > i128(most_growth) * growth_multiple
-  if dwarfs_growth and would_fit_without(machine, culprit.bytes) { culprit } else { none }
-}
-
-// Returns the tenant that grew the most, if the machine would fit without that growth. A tie goes
-// to the later arrival.
-fn decisive_growth(machine: Machine, overload: Overload, start: Moment) -> Culprit? {
-  var largest: Culprit? = none, largest_rank = (0, 0)
-  for id, tenant in machine.tenants {
-    bytes = tenant.growth_since(start)
-    if not would_fit_without(machine, bytes) { continue }
-    if largest is none or (bytes, tenant.arrival) > largest_rank {
-      largest = Culprit { id, bytes, placed_with: tenant.placed_with, overload }
-      largest_rank = (bytes, tenant.arrival)
-    }
-  }
-
-  largest
+// A tie goes to the later arrival.
+fn largest_recent_arrival(scene: Scene, opened_at: Moment?) -> Suspect? {
+  scene.suspects
+    .filter(
+      suspect => suspect.placed_at != opened_at
+        and scene.overload.since - suspect.placed_at <= max_arrival_age
+    )
+    .max_by(suspect => (suspect.memory, suspect.arrival))
 }

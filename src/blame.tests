@@ -143,3 +143,26 @@ test "an arrival that fitted is blamed exactly if it's recent, and dwarfs the gr
   expect found
     == if is_blamed { "arrival of new-1 with {memory}" } else { "growth of old-1 by {growth}" }
 }
+
+test "an overload explains an eviction for 60 seconds, however it ended" {
+  end = each("limit m 11", "sample old-1 1", "kill old-1 crash", "kill new-1 scale_down")
+  overload = "1 place new-1 m 4"
+  expect causes([overload, "8 {end}", evict]) == "arrival of new-1 with 4"
+  expect causes([overload, "{8m - 1us} {end}", evict]) == "within limit"
+}
+
+test "an overload that samples end is judged from before all of that instant's" {
+  (first, second) = each(("old-1 1", "old-2 5"), ("old-2 5", "old-1 1"))
+  expect causes(["1 sample old-1 9", "8 sample {first}", "8 sample {second}", evict])
+    == "growth of old-1 by 4"
+
+  // And one instant's samples make no overload on their way, which would hide the real one.
+  expect causes(["1 limit m 6", "8 limit m 7", "9 sample {first}", "9 sample {second}", evict])
+    == "cut from 10"
+}
+
+test "only the last overload counts, and only for those who were in it" {
+  twice = "1 sample old-1 9\n500s sample old-1 5\n510s place new-1 m 4\n520s kill new-1 crash"
+  expect causes([twice, evict]) == "arrival of new-1 with 4"
+  expect causes([twice, "520s place new-1 m 1", "9 kill new-1 evicted"]) == "within limit"
+}

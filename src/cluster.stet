@@ -2,15 +2,23 @@
 import ./blame { Cause, Culprit }
 import ./events { BadLine, Entry, Event, Kill, Limit, Place, Sample, Scale, Source }
 import ./facts {
-  Evicted, Facts, Live, copies_of, facts_of, is_consistent, memory_on, micros_short, no_facts,
+  Evicted, Facts, Live, Strain, copies_of, facts_of, is_consistent, memory_on, micros_short,
+  no_facts,
 }
-import ./machine { Machine, TooMuchMemory }
+import ./machine { Machine, Snapshot, TooMuchMemory }
 import ./service { Container, ContainerId, Death, Service }
 
 data Running { id: ContainerId, machine: Size }
 
 // `used` and `limit` are the machine's, just before the eviction.
-pub data Eviction { at: Moment, victim: ContainerId, used: Int, limit: Int, cause: Cause }
+pub data Eviction {
+  at: Moment,
+  victim: ContainerId,
+  used: Int,
+  limit: Int,
+  cause: Cause,
+  over_until: Moment?,  // The moment that the cause is about, unless it's unknown.
+}
 
 pub type Cluster {
   pub readonly window: Duration,              // How far back growth is measured.
@@ -78,6 +86,10 @@ pub type Cluster {
     @machines.get(running.machine) is some(machine)
       and machine.tenants.get(running.id)?.placed_at == @facts.running.get(name)?.placed_at
   }
+  // What a machine remembers of its last overload is what the log says.
+  claim every machine in @machines { machine.sampled_at() == @facts.sampled_at.get(machine.name) }
+  claim every machine in @machines { remembers_strain(@services, machine, @facts) }
+  claim every machine in @machines { machine.excuses_opening(@opened_at) }
   // The evictions are the log's, and each one's victim died of it.
   claim @evictions.size == @facts.evicted.size
   claim every index, eviction in @evictions {
@@ -88,12 +100,10 @@ pub type Cluster {
   claim every index, eviction in @evictions {
     every earlier in 0..index { @evictions[earlier].victim != eviction.victim }
   }
-  // An arrival is blamed only if the machine would have been within its limit without it.
-  claim every eviction in @evictions {
-    if eviction.cause is :arrival(culprit) {
-      eviction.used - culprit.bytes <= eviction.limit < eviction.used
-    }
-  }
+  // A cause is about the last moment that the machine was over its limit, at most 60 seconds
+  // before. There always is one if it's still over.
+  claim every index, eviction in @evictions { is_timely(eviction, @facts.evicted[index]) }
+  // An arrival is blamed only if the machine would then have been within its limit without it.
   claim every index, eviction in @evictions {
     if eviction.cause is :arrival(culprit) {
       would_fit_without(@services, culprit, @facts.evicted[index])
@@ -197,7 +207,10 @@ fn Cluster.set_limit(edit self, limit: Limit) {
   claim identical(@facts, (old @facts).after(:limit(limit)))
 
   index = @machine_by_name.get_or_insert(limit.machine, @machines.size)
-  if index == @machines.size { @machines.push(Machine(limit.machine, limit.memory.bytes)) }
+  if index == @machines.size {
+    @machines.push(Machine(limit.machine, limit.memory.bytes, @window))
+  }
+
   @machines[index].set_limit(limit.memory.bytes, limit.at)
   @facts = proof_only(@facts.after(:limit(limit)))
 }
@@ -280,14 +293,25 @@ fn Cluster.kill(edit self, kill: Kill) {
   Running { id, machine } = @running_by_name.swap_remove(kill.container)
     else fail Contradiction { problem: "container {kill.container} isn't running" }
 
+  edit host = @machines[machine]
+  used = host.used
+  host.release(id, kill.at)
   if kill.reason is :evicted {
-    host = @machines[machine]
-    cause = blame.diagnose(host, @window, @opened_at)
-    @evictions.push(Eviction { at: kill.at, victim: id, used: host.used, limit: host.limit, cause })
+    (cause, over_until) = host.explain(id, kill.at, @opened_at)
+    @evictions.push(Eviction {
+      at: kill.at,
+      victim: id,
+      used,
+      limit: host.limit,
+      cause,
+      over_until,
+    })
   }
 
-  @machines[machine].release(id, kill.at)
+  prove remembers_strain(@services, @machines[machine], @facts.after(:kill(kill)))
+
   @services[id.service].kill(id.index, Death { at: kill.at, reason: kill.reason }, @opened_at)
+  proof strains_survive(old @services, @services)
   proof facts.memory_after(@facts, :kill(kill))
   proof facts.copies_after(@facts, :kill(kill))
   @facts = proof_only(@facts.after(:kill(kill)))
@@ -332,25 +356,73 @@ spec fn has_load(eviction: Eviction, evicted: Evicted) -> Bool {
     and evicted.limits.get(victim.machine) == eviction.limit
 }
 
-// Whether the culprit was running on the victim's machine, which the log has over its limit, and
-// within it if the culprit is left out.
+spec fn remembers_strain(services: [Service], machine: Machine, facts: Facts) -> Bool {
+  then = machine.snapshot else return true
+  facts.strains.get(machine.name) is some(strain)
+    and is_strain(services, machine.name, then, strain)
+}
+
+// Nothing that happens to a container later changes where it once ran.
+proof fn strains_survive(before: [Service], after: [Service]) {
+  require every id: ContainerId {
+    if is_known(before, id) {
+      is_known(after, id)
+        and after[id.service].name == before[id.service].name
+        and container_in(after, id).name == container_in(before, id).name
+        and container_in(after, id).machine == container_in(before, id).machine
+    }
+  }
+
+  claim every machine: Text, then: Snapshot, strain: Strain {
+    if is_strain(before, machine, then, strain) { is_strain(after, machine, then, strain) }
+  }
+}
+
+// Whether the two agree about a machine that was over its limit, and about each of its tenants.
+spec fn is_strain(services: [Service], machine: Str, then: Snapshot, strain: Strain) -> Bool {
+  then.until == strain.until
+    and then.limit == strain.limit
+    and then.used == memory_on(strain.running, machine)
+    and every id, tenant in then.tenants {
+      is_known(services, id)
+        and is_live(services, id, container_in(services, id).name, strain.running)
+        and strain.running.get(container_in(services, id).name) is some(live)
+        and live.machine == machine
+        and live.memory == tenant.memory
+        and live.placed_at == tenant.placed_at
+    }
+}
+
+spec fn is_timely(eviction: Eviction, evicted: Evicted) -> Bool {
+  if eviction.cause is :within_limit {
+    return eviction.used <= eviction.limit and eviction.over_until is none
+  }
+
+  evicted.strain is some(strain)
+    and eviction.over_until == strain.until
+    and eviction.at - strain.until <= 60s
+}
+
+// Whether the culprit was running on the victim's machine when the log last had that over its
+// limit, and has it within it if the culprit is left out.
 spec fn would_fit_without(services: [Service], culprit: Culprit, evicted: Evicted) -> Bool {
   if not is_known(services, culprit.id) { return false }
   name = container_in(services, culprit.id).name
   victim = evicted.running.get(evicted.kill.container) else return false
-  live = evicted.running.get(name) else return false
-  limit = evicted.limits.get(victim.machine) else return false
-  is_live(services, culprit.id, name, evicted.running)
+  strain = evicted.strain else return false
+  live = strain.running.get(name) else return false
+  is_live(services, culprit.id, name, strain.running)
     and live.machine == victim.machine
     and live.memory == culprit.bytes
-    and memory_on(evicted.running.without(name), victim.machine) <= limit
-    and memory_on(evicted.running, victim.machine) > limit
+    and memory_on(strain.running.without(name), victim.machine) <= strain.limit
+    and memory_on(strain.running, victim.machine) > strain.limit
 }
 
 // Whether the log has the container placed in another instant than its first placement's.
 spec fn came_after_opening(services: [Service], id: ContainerId, evicted: Evicted) -> Bool {
   is_known(services, id)
-    and evicted.running.get(container_in(services, id).name) is some(live)
+    and evicted.strain is some(strain)
+    and strain.running.get(container_in(services, id).name) is some(live)
     and evicted.opened_at is some(opened_at)
     and live.placed_at != opened_at
 }

@@ -7,18 +7,24 @@ import ./events { Entry, Event, Kill }
 // A container that has been placed and not yet killed, with its latest memory.
 pub data Live { service: Text, machine: Text, placed_at: Moment, memory: Int }
 
+// A machine that was over its limit, and how things stood just before it changed at `until`.
+pub spec data Strain { until: Moment, running: SpecMap<Text, Live>, limit: Int }
+
 // A kill whose reason is `evicted`, and how things stood just before it.
 pub spec data Evicted {
   kill: Kill,
   running: SpecMap<Text, Live>,
   limits: SpecMap<Text, Int>,
   opened_at: Moment?,
+  strain: Strain?,  // The last of the victim's machine, counting the kill as a change.
 }
 
 pub spec data Facts {
   running: SpecMap<Text, Live>,
   limits: SpecMap<Text, Int>,
   wanted: SpecMap<Text, Int>,
+  strains: SpecMap<Text, Strain>,     // Each machine's last.
+  sampled_at: SpecMap<Text, Moment>,  // For the machines whose latest change is a sample.
   evicted: List<Evicted>,
   opened_at: Moment?,  // The time of the first placement.
 }
@@ -28,6 +34,8 @@ pub spec fn no_facts() -> Facts {
     running: SpecMap<Text, Live>(),
     limits: SpecMap<Text, Int>(),
     wanted: SpecMap<Text, Int>(),
+    strains: SpecMap<Text, Strain>(),
+    sampled_at: SpecMap<Text, Moment>(),
     evicted: [],
     opened_at: none,
   }
@@ -40,7 +48,10 @@ pub spec fn facts_of(log: [Entry]) -> Facts {
 
 pub spec fn Facts.after(self, event: Event) -> Facts {
   match event {
-    :limit(limit) => Facts { ..self, limits: @limits.with_entry(limit.machine, limit.memory.bytes) }
+    :limit(limit) => {
+      limits = @limits.with_entry(limit.machine, limit.memory.bytes)
+      Facts { ..@changing(limit.machine, limit.at), limits }
+    }
     :scale(scale) => Facts { ..self, wanted: @wanted.with_entry(scale.service, scale.replicas) }
     :place(place) => {
       live = Live {
@@ -51,23 +62,47 @@ pub spec fn Facts.after(self, event: Event) -> Facts {
       }
 
       opened_at = @opened_at else place.at
-      Facts { ..self, running: @running.with_entry(place.container, live), opened_at }
+      running = @running.with_entry(place.container, live)
+      Facts { ..@changing(place.machine, place.at), running, opened_at }
     }
     :sample(sample) => {
       before = @running.get(sample.container) else return self
       live = Live { ..before, memory: sample.memory.bytes }
-      Facts { ..self, running: @running.with_entry(sample.container, live) }
+
+      // One instant's samples count as one change.
+      is_same_change = @sampled_at.get(live.machine) == sample.at
+      Facts {
+        ..self,
+        running: @running.with_entry(sample.container, live),
+        strains: if is_same_change { @strains } else { @changing(live.machine, sample.at).strains },
+        sampled_at: @sampled_at.with_entry(live.machine, sample.at),
+      }
     }
     :kill(kill) => {
+      victim = @running.get(kill.container) else return self
+      changed = @changing(victim.machine, kill.at)
       evicted = if kill.reason is :evicted {
-        @evicted + [Evicted { kill, running: @running, limits: @limits, opened_at: @opened_at }]
+        strain = changed.strains.get(victim.machine)
+        @evicted
+          + [Evicted { kill, running: @running, limits: @limits, opened_at: @opened_at, strain }]
       } else {
         @evicted
       }
 
-      Facts { ..self, running: @running.without(kill.container), evicted }
+      Facts { ..changed, running: @running.without(kill.container), evicted }
     }
   }
+}
+
+// Notes that a machine is about to change.
+pub spec fn Facts.changing(self, machine: Text, at: Moment) -> Facts {
+  strains = if @limits.get(machine) is some(limit) and memory_on(@running, machine) > limit {
+    @strains.with_entry(machine, Strain { until: at, running: @running, limit })
+  } else {
+    @strains
+  }
+
+  Facts { ..self, strains, sampled_at: @sampled_at.without(machine) }
 }
 
 // Whether the event can't come next, or would give a machine more memory than can be counted.

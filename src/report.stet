@@ -80,9 +80,18 @@ fn add_step(edit out: Text, bullet: Str, cluster: Cluster, step: Step) {
   eviction = step.eviction
   indent = " ".repeat(bullet.size)
   out.add("{bullet}{instant(eviction.at)}  {label(cluster, eviction.victim)} evicted from ")
-  out.add("{cluster.container(eviction.victim).machine}, {usage(eviction.used, eviction.limit)}\n")
+  out.add("{cluster.container(eviction.victim).machine}, {load(eviction)}\n")
   out.add("{indent}cause: {cause(cluster, step)}\n")
   out.add("{indent}{outcome(cluster, eviction)}\n")
+}
+
+fn load(eviction: Eviction) -> Text {
+  figures = usage(eviction.used, eviction.limit)
+  if eviction.used <= eviction.limit and eviction.over_until is some(end) {
+    return "{figures}, but over it {span(eviction.at - end)} earlier"
+  }
+
+  figures
 }
 
 fn cause(cluster: Cluster, step: Step) -> Text {

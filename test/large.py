@@ -1,5 +1,5 @@
 #!/usr/bin/env python3
-"""Runs the built program on two logs of a million events: a very long cascade, and an outage."""
+"""Runs the built program on logs of up to a million events: a long cascade, an outage and a drain."""
 import datetime
 import os
 import random
@@ -92,3 +92,19 @@ assert [row.split()[0] for row in run("--follow", "db-7").splitlines()[1:]] == [
 seconds = 1 + returning.index(0)
 below = f"{seconds // 3600}h{seconds // 60 % 60}m{seconds % 60}s".removeprefix("0h").removeprefix("0m")
 assert re.search(rf"^upgrades of db +0 +0 +{below} ", run("--origins"), re.M)
+
+# One crowded machine goes over its limit and back with every sample, and then all of it is evicted.
+lines.clear()
+event(0, "scale", f'"service":"job","replicas":{HOPS}')
+event(0, "limit", f'"machine":"m0","memory":{HOPS * 1024}')
+for number in range(HOPS):
+    place(0, "job", number, 0, "1Ki")
+flaps = HOPS * 10
+for second in range(1, flaps + 1):
+    event(second, "sample", f'"container":"job-0","memory":{1024 + second % 2}')
+for number in range(HOPS):
+    event(flaps + 2, "kill", f'"container":"job-{number}","reason":"evicted"')
+with open("large.jsonl", "w") as log:
+    log.writelines(lines)
+
+assert run().count("but over it 2s earlier\n    cause: job-0 (job) grew by 1 B\n") == HOPS
