@@ -247,3 +247,45 @@ test "a `replaces` that's neither a name nor null makes a bad line" with scenari
       == CommandResult { exit_code: 1, stderr: "hog: log.jsonl:5: \"replaces\": {problem}\n" }
   })
 }
+
+const leap_second = """
+  \{"at":"2016-12-31T23:00:00Z","event":"limit","machine":"m","memory":"10Gi"}
+  \{"at":"2016-12-31T23:00:00Z","event":"scale","service":"a","replicas":1}
+  \{"at":"2016-12-31T23:00:00Z","event":"place","container":"a-1","service":"a","machine":"m","memory":"1Gi"}
+  \{"at":"2016-12-31T23:59:60.5Z","event":"kill","container":"a-1","reason":"evicted"}
+  \{"at":"2017-01-01T00:00:00.2Z","event":"place","container":"a-1","service":"a","machine":"m","memory":"1Gi"}
+
+  """
+
+test "a kill in a leap second comes before the next second's placement" with scenarios {
+  stdout = """
+    2 containers of 1 service on 1 machine: 1 evicted, 0 upgraded, 0 scaled down, 0 crashed
+
+    CASCADES
+    None.
+
+    REPEAT OFFENDERS
+    None.
+
+    TIME BELOW STRENGTH
+      service      total  spells    longest  at the end
+      a        200.001ms       1  200.001ms  1 of 1 running
+
+    OTHER EVICTIONS
+      - 2016-12-31T23:59:59.999999Z  a-1 (a) evicted from m, using 1.0 GiB of its 10.0 GiB
+        cause: unknown; the log doesn't show the machine over its limit
+        replaced by a-1 on m after 200.001ms
+
+    """
+  with_tool(() => {
+    expect run_command("", input: leap_second) == CommandResult { stdout }
+  })
+}
+
+test "--tenants-at cuts the log at the end of a leap second" with scenarios {
+  at = each("2016-12-31T23:59:60Z", "2016-12-31T23:59:60.9Z", "2017-01-01T00:59:60.3+01:00")
+  with_tool(() => {
+    expect run_command("--tenants-at {at}", input: leap_second)
+      == CommandResult { stdout: "m: using 0 B of its 10.0 GiB\n" }
+  })
+}
