@@ -1,3 +1,5 @@
+import ./logs { LeapMinute }
+
 const first_line = Source { file: 0, line: 1 }
 
 fn parse(line: Str) -> Entry? { parse_line(line, first_line) }
@@ -65,4 +67,32 @@ test "within an instant, settings come first and the rest keep their order" {
 
   sort_by_time(edit entries)
   expect entries.map(entry => entry.source.line) == [4, 3, 1, 2, 0]
+}
+
+test "any event's leap second is the last microsecond of its minute, and no other second moves" (
+  minute: LeapMinute,
+  nanos: u32,
+) {
+  event = each("limit m 1", "scale a 1", "place a-1 m 1", "sample a-1 1", "kill a-1 crash")
+  fraction = Int(nanos) % 1_000_000_000
+  for second in [0, 59, 60] {
+    written = minute.written("{second.zero_pad(2)}.{fraction.zero_pad(9)}")
+    line = logs.json_lines("0 {event}").replace("{logs.minute(0)}", written)
+    into = if second == 60 { 1m - 1us } else { 1s * second + 1us * (fraction / 1000) }
+    expect parse(line)?.event.at() == minute.start() + into
+  }
+}
+
+test "a leap second counts however it's written, but only where there can be one" {
+  at = each(
+    "1970-12-31T23:59:60Z",
+    "1970-12-31 23:59:60.9z",
+    "1970-12-31T22:59:60-01",
+    "+001970-12-31T23:59:60Z",
+    `1970-12-31T23:59:\u00360Z`,
+  )
+  line = sample_of("1").replace("1970-01-01T00:00:00Z", at)
+  expect parse(line)?.event.at() == Moment.epoch() + 24h * 365 - 1us
+  expect problem(line.replace("12-31", "12-30"))
+    == `"at": must be a date and time, such as 2026-01-02T03:04:05Z`
 }

@@ -61,3 +61,19 @@ pub fn replay(script: Str, window: Duration = 1h) -> Cluster {
   events.sort_by_time(edit entries)
   cluster.replay(entries, window)
 }
+
+pub type Year = Int where 1 <= it <= 9998
+
+// A minute that may have a leap second, as it's written in some time zone.
+pub data LeapMinute { year: Year, is_in_june: Bool, offset: time.Offset }
+
+pub fn LeapMinute.start(self) -> Moment {
+  time.parse("{@year.zero_pad(4)}-{if @is_in_june { "06-30" } else { "12-31" }}T23:59:00Z")
+    else panic("it's a time")
+}
+
+// Writes the time that many seconds into the minute, such as "60.5".
+pub fn LeapMinute.written(self, seconds: Str) -> Text {
+  text = time.Timestamp.of(@start()).format_with_offset(@offset)
+  "{text[..17]}{seconds}{text[19..]}"
+}

@@ -1,6 +1,6 @@
 // These tests run the real main on a simulated machine.
 import server/scenarios { CommandResult, run_command, start_command, write_file }
-import ./logs
+import ./logs { LeapMinute }
 
 fn with_tool(scene: fn()) { scenarios.run(main, autostart: false, scene) }
 
@@ -287,5 +287,18 @@ test "--tenants-at cuts the log at the end of a leap second" with scenarios {
   with_tool(() => {
     expect run_command("--tenants-at {at}", input: leap_second)
       == CommandResult { stdout: "m: using 0 B of its 10.0 GiB\n" }
+  })
+}
+
+test "--tenants-at takes any leap second as the last microsecond of its minute" (minute: LeapMinute)
+    with scenarios {
+  log = logs.json_lines("0 limit m 1\n1 limit m 2")
+    .replace("{logs.minute(0)}", minute.written("59.999999"))
+    .replace("{logs.minute(1)}", "{minute.start() + 1m}")
+  with_tool(() => {
+    for seconds in ["60", "60.999999999"] {
+      expect run_command("--tenants-at {minute.written(seconds)}", input: log)
+        == CommandResult { stdout: "m: using 0 B of its 1 B\n" }
+    }
   })
 }
