@@ -68,7 +68,9 @@ Name any number of files, or use standard input. Each line is one JSON object:
 {"at":"2027-01-08T09:00:05Z","event":"kill","container":"api-1","reason":"evicted"}
 ```
 
-- `at` is an RFC 3339 time. `memory` is a number of bytes, or a size such as `512Mi` or `2G`.
+- `at` is an RFC 3339 time. All of a leap second is read as the last microsecond of the second before,
+  here and in `--tenants-at`, so its events share one instant.
+- `memory` is a number of bytes, or a size such as `512Mi` or `2G`.
 - `reason` is `evicted`, `upgrade`, `scale_down` or `crash`. Only the first is an eviction.
 - A `place` may add `"replaces":"api-0"`, to name its predecessor, as described under Replacements.
   `null` is the same as no field, and any other value that isn't a valid name makes a bad line.

@@ -1,6 +1,7 @@
 // The log's format: JSON Lines, with one event on each line.
 import json { Json }
 import settings
+import time
 
 // Names are printed in reports, so they can't hold anything that a terminal would act on.
 pub type Name = Text where is_name(it), "must be a name, with no control characters"
@@ -64,6 +65,38 @@ pub fn Event.at(self) -> Moment {
   }
 }
 
+fn Event.set_at(edit self, at: Moment) {
+  match edit self {
+    :limit(limit) => limit.at = at
+    :scale(scale) => scale.at = at
+    :place(place) => place.at = at
+    :sample(sample) => sample.at = at
+    :kill(kill) => kill.at = at
+  }
+}
+
+// The library parses a leap second as the second after it, which would reorder events. This makes
+// all of it the last microsecond of the second before.
+fn mend_leap_second(parsed: Moment, written: Str) -> Moment {
+  is_leap_second = written.split(':').get(2) is some(seconds) and seconds.starts_with("60")
+  if is_leap_second { parsed.round_down(1s) - 1us } else { parsed }
+}
+
+// A time on the command line, whose leap second is read as a log's is.
+pub data Instant { moment: Moment }
+
+pub Instant is Shown {
+  fn text(self) -> Text { "{@moment}" }
+}
+
+pub Instant is FromText {
+  misfit = "must be a date and time, such as 2026-01-02T03:04:05Z"
+
+  fn read(text: Str) -> Instant? {
+    Instant { moment: mend_leap_second(try time.parse(text), text) }
+  }
+}
+
 // Where an event was read. `file` is a position in the list of inputs, and lines count from 1.
 pub data Source { file: Int, line: Int }
 pub data Entry { event: Event, source: Source }
@@ -72,8 +105,21 @@ pub data BadLine { source: Source, problem: Text }
 // Returns none for a blank line.
 pub fn parse_line(line: [u8], source: Source) -> Entry? {
   if line.trim().is_empty() { return none }
-  event = json.decode<Event>(line) catch e { fail BadLine { source, problem: "{e}" } }
+  event = decode_event(line) catch e { fail BadLine { source, problem: "{e}" } }
   Entry { event, source }
+}
+
+data WrittenTime is Json { at: Text }
+
+fn decode_event(line: [u8]) -> Event {
+  var event = json.decode<Event>(line)
+
+  // A leap second comes out as a day's first second, so only those lines are read twice.
+  if event.at() - event.at().round_down(24h) < 1s {
+    event.set_at(mend_leap_second(event.at(), json.decode<WrittenTime>(line).at))
+  }
+
+  event
 }
 
 pub spec fn is_in_order(entries: [Entry]) -> Bool {

@@ -2,9 +2,8 @@
 import cli
 import io
 import system
-import time
 import ./cluster
-import ./events { BadLine, Entry, Source }
+import ./events { BadLine, Entry, Instant, Source }
 import ./report
 
 type Window = Duration where it >= 0s, "can't be negative"
@@ -13,7 +12,7 @@ type Window = Duration where it >= 0s, "can't be negative"
 data Options {
   files: List<cli.FileOrDash>,  // logs in JSON Lines (default: standard input)
   window: Window = 1h,          // how far back growth is measured
-  tenants_at: time.Timestamp?,  // list each machine's tenants at this time
+  tenants_at: Instant?,         // list each machine's tenants at this time
   follow: Text?,                // list a container's predecessors and replacements
   origins: Bool,                // rank where the evictions and the time below strength began
   service: Text?,               // with --origins, count only what this service lost
@@ -109,7 +108,7 @@ fn run(options: Options) -> Text {
   }
 
   if options.tenants_at is some(at) {
-    count = entries.partition_point(entry => entry.event.at() <= at.moment())
+    count = entries.partition_point(entry => entry.event.at() <= at.moment)
     return report.tenants(cluster.replay(entries[..count], options.window))
   }
 
