@@ -302,3 +302,21 @@ test "--tenants-at takes any leap second as the last microsecond of its minute" 
     }
   })
 }
+
+test "counts have no separators, in the report or in a warning" with scenarios {
+  // The hog fits nowhere, so it's evicted from each machine in turn.
+  var lines: List<Text> = ["0 scale hog 1", "0 limit m0 1", "0 place hog-0 m0 2"]
+  for n in 1..1200 {
+    lines.push("0 scale s{n} 0\n0 limit m{n} 1")
+    lines.push("{n} kill hog-{n - 1} evicted\n{n} place hog-{n} m{n} 2\n{n} sample nobody 1")
+  }
+
+  with_tool(() => {
+    result = run_command("", input: logs.json_lines(lines.join("\n")))
+    expect result.stdout.starts_with(
+      "1200 containers of 1200 services on 1200 machines: 1199 evicted,"
+    )
+    expect result.stdout.contains("Cascade 1: 1199 evictions on 1199 machines in ")
+    expect result.stderr == "hog: skipped 1199 samples whose container wasn't running, from -:8\n"
+  })
+}
