@@ -64,6 +64,7 @@ None.
 - Other evictions are listed by time. Within one instant, those that share a culprit stay together.
 - Time below strength includes first starts, scale-ups and gaps in upgrades. A shortage or a recovery
   that lasts no time neither makes a spell nor splits one.
+- Every count is printed without separators, in warnings too.
 - `--follow`, `--tenants-at` and `--origins` print in place of the report, and can't be combined. Each
   checks the whole log first, so a bad log exits with 1 even if the name that's asked for isn't in it.
 - `--service` needs `--origins`, and a name that some `scale` has. Otherwise it exits with 2.

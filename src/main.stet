@@ -97,7 +97,7 @@ fn run(options: Options) -> Text {
   entries = read_logs(options.files)
   history = cluster.replay(entries, options.window)
   if history.stray_samples.first() is some(first) {
-    count = history.stray_samples.size.with_noun("sample", "samples")
+    count = report.counted(history.stray_samples.size, "sample")
     io.print_error(
       "hog: skipped {count} whose container wasn't running, from {location(options.files, first)}"
     )

@@ -33,9 +33,9 @@ fn section(title: Str, body: Str) -> Text {
 fn summary(cluster: Cluster) -> Text {
   containers = cluster.services.sum(service => service.containers.size)
   deaths = Reason.all.map(reason => "{death_count(cluster, reason)} {reason.past_tense}")
-  "{containers.with_noun("container", "containers")}"
-    + " of {cluster.services.size.with_noun("service", "services")}"
-    + " on {cluster.machines.size.with_noun("machine", "machines")}: {deaths.join(", ")}\n"
+  counted(containers, "container")
+    + " of {counted(cluster.services.size, "service")}"
+    + " on {counted(cluster.machines.size, "machine")}: {deaths.join(", ")}\n"
 }
 
 fn death_count(cluster: Cluster, reason: Reason) -> Int {
@@ -63,7 +63,7 @@ fn cascade_list(cluster: Cluster, groups: [Group]) -> Text {
 fn cascade_extent(cluster: Cluster, steps: [Step]) -> Text {
   machines = Set.of(steps.map(step => cluster.container(step.eviction.victim).machine))
   duration = steps[steps.size - 1].eviction.at - steps[0].eviction.at
-  "{steps.size} evictions on {machines.size.with_noun("machine", "machines")} in {span(duration)}"
+  "{steps.size} evictions on {counted(machines.size, "machine")} in {span(duration)}"
 }
 
 fn other_evictions(cluster: Cluster, groups: [Group]) -> Text {
@@ -303,6 +303,10 @@ fn usage(used: Int, limit: Int) -> Text {
   } else {
     "using {size(used)} of its {size(limit)}"
   }
+}
+
+pub fn counted(count: Int, noun: Str) -> Text {
+  "{count} {noun}{if count == 1 { "" } else { "s" }}"
 }
 
 fn size(bytes: Int) -> Text { printf.format_size(bytes, :binary) }
