@@ -1,7 +1,11 @@
 # Notes
 
 ## Open questions
-None.
+- A named container may die when its replacement is already running, and still leave the service short.
+  Whom does the next placement with no name replace? The ticket has vacancies open and close as before,
+  and lets no guess give a named container another partner. So for now that placement fills the vacancy
+  as an added copy, and what it evicts is charged to scaling. That shows only in a log where some
+  placements lack the field.
 
 ## Rules that must always hold
 1. A container replaces at most one predecessor, from the same service, and nobody is replaced twice.
@@ -30,7 +34,7 @@ None.
 - A `replaces` that doesn't count never falls back on an earlier container of that name. One that comes
   before any container has that name names nobody, so it doesn't stop a later one from counting.
 - A named container's death opens a vacancy as any other does, even if its replacement is already
-  running. A placement that then fills that vacancy as the oldest is an added copy.
+  running, and the time that it's the oldest is charged to that death.
 - A container that's placed above strength is a spare. When an older one dies, the oldest spare takes
   its place, and no vacancy opens. The spare counts as its replacement only after an upgrade, after
   an eviction or a crash in the very instant that it was placed, or as README.md's early replacement.
@@ -73,5 +77,5 @@ None.
 - An origin's row names five of the services that it hit, by the most time and then by name. One that
   lost a container but no time is among them.
 - A new container's predecessor is the one that `--follow` shows, even if it died after the eviction.
-  So a spare that only covers, or that has replaced nobody by the log's end, counts as scaling.
+  So one that has replaced nobody by the log's end counts as scaling, even if it covered for another.
 - A `scale_down` kill that leaves a service short opens no vacancy, so that time counts as scaling.

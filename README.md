@@ -229,7 +229,8 @@ Besides examples, the tests give the command shuffled random logs, under several
 its whole output with a slow model's (src/model.tests, src/printed.tests). That covers the report,
 `--origins` with and without `--service`, `--follow` and `--tenants-at`. They also add up the printed
 origins against the printed report, repeat a random placement or kill, and end a log with a skipped
-sample. Half of the logs have `replaces`. The tests replay a log with and without it, to check that no
+sample. They move an eviction that follows an overload to just before its end, and expect the same
+cause. Half of the logs have `replaces`. The tests replay a log with and without it, to check that no
 blame moves, and with its names used again, to check whom it means. Those logs are small, and otherwise
 never use a name twice, so other bad lines, other skipped samples and the printing of reused names have
 only examples. A script runs three logs of up to a million events through the built program.

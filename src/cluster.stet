@@ -17,7 +17,7 @@ pub data Eviction {
   used: Int,
   limit: Int,
   cause: Cause,
-  over_until: Moment?,  // The moment that the cause is about, unless it's unknown.
+  over_until: Moment?,  // When the machine was last over its limit, if the cause is known.
 }
 
 pub type Cluster {

@@ -32,16 +32,16 @@ pub type Machine {
   pub readonly limit: ByteCount,
   pub readonly tenants: Map<ContainerId, Tenant> = Map(),
   pub readonly used: ByteCount = 0,
-  pub readonly overload: Overload? = none,
+  overload: Overload? = none,
   window: Duration,  // How far back growth is measured.
   arrivals: Int = 0,
   overloads: Int = 0,
   scrape: Scrape? = none,  // Set only while the latest change is a sample.
-  // The last that there was of any overload. A tenant is added to its suspects only when it's about
-  // to change, since listing them all for every sample would be slow.
+  // The machine as it last was when over its limit. A tenant is added to the suspects only when
+  // it's about to change, since listing them all for every sample would be slow.
   scene: Scene? = none,
   scenes: Int = 0,
-  // The scene's, once it's been worked out. A drain may ask for it many times.
+  // The scene's cause, once it's been worked out. A drain may ask for it many times.
   pub readonly cause: Cause? = none,
   pub readonly snapshot: ProofOnly<Snapshot?> = proof_only(none),
 }
