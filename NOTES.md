@@ -1,12 +1,5 @@
 # Notes
 
-## Open questions
-- A named container may die when its replacement is already running, and still leave the service short.
-  Whom does the next placement with no name replace? The ticket has vacancies open and close as before,
-  and lets no guess give a named container another partner. So for now that placement fills the vacancy
-  as an added copy, and what it evicts is charged to scaling. That shows only in a log where some
-  placements lack the field.
-
 ## Rules that must always hold
 1. A container replaces at most one predecessor, from the same service, and nobody is replaced twice.
 2. Planned upgrades and deliberate scaling down never count as evictions.
@@ -25,57 +18,69 @@
 11. No guessed join contradicts a name that counts.
 
 ## Other rules
+README.md has the main rules, and explains the terms. These are the ones that it leaves out.
+
+### Reading the log
 - A kill's reason is believed, whatever its machine's memory was.
 - A sample of a container that isn't running is skipped, with one warning on standard error for all
   of them. A kill of one, or a placement of one that is running, is an error.
-- A container's name can be used again once it's dead. Names can't be blank or hold control
-  characters. Unknown fields and blank lines are skipped, and times are kept to the microsecond.
-- Scaling down cancels the newest vacancies. A placement with no predecessor is "an added copy".
+- A container's name can be used again once it's dead. Names can't be blank or hold control characters.
+- Unknown fields and blank lines are skipped, and times are kept to the microsecond.
+
+### Replacements
+- A service never has more vacancies than missing copies, so scaling down cancels the newest.
+- When a container that isn't a spare dies, the oldest spare takes its place, and no vacancy opens. If
+  that was an upgrade, or a crash in the instant that the spare was placed, the spare is its replacement,
+  as it is after an eviction that README.md's rule covers. But if the spare's own `replaces` counts, or
+  the dead one was named, the spare still takes its turn, and no join is guessed.
 - A `replaces` that doesn't count never falls back on an earlier container of that name. One that comes
   before any container has that name names nobody, so it doesn't stop a later one from counting.
-- A named container's death opens a vacancy as any other does, even if its replacement is already
-  running, and the time that it's the oldest is charged to that death.
-- A container that's placed above strength is a spare. When an older one dies, the oldest spare takes
-  its place, and no vacancy opens. The spare counts as its replacement only after an upgrade, after
-  an eviction or a crash in the very instant that it was placed, or as README.md's early replacement.
-  If its own `replaces` counts, or the dead one was named, it keeps its turn but no join is guessed.
-- An early replacement reads "placed 2s earlier", and one from the kill's own instant "after 0s". An
-  evicted spare is "not replaced" unless it's named, and so is an eviction that leaves its service at
-  strength with no spare.
-- An arrival "didn't fit" if the machine has been over its limit ever since, and it's judged by its
-  memory at the eviction, or just before the overload's end if that came first. Of several that are each
-  enough, the first is blamed. A tie in growth goes to the later placement, even among the opening ones.
-- An opening placement is never counted in "arrivals added". If an overload has lasted since their
-  instant, and no cause is enough by itself, the cause adds "already over its limit when the log began".
-- A lowered limit that the machine still fitted under isn't blamed when a tenant then grows, however
-  little.
-- A recent arrival is judged by its memory at that same moment. The growth that it's compared with is
-  measured as for blaming growth, so that does depend on `--window`.
-- A blamed arrival is shown with the memory of its placement, and with what it grew or shrank to, if
-  that prints differently. Where no one container is blamed, what an arrival gained after its
-  placement counts as growth.
-- A container can be blamed for its own eviction, which counts against its service as an offender.
+- A named container's death can open a vacancy, even if its replacement is already running. The time
+  that this vacancy is the oldest is charged to that death.
+- A placement that names nobody, and fills a named container's vacancy, is an added copy.
+
+### Causes
 - An overload ends as soon as the machine is within its limit, even if another begins in that instant.
   But a machine's samples of one instant count as one change, unless a placement or a kill on it comes
   between them, so their order doesn't matter.
-- Evictions that are blamed on one container in one overload share a cascade. They're a cascade only
-  if one led to a further eviction, and are otherwise under "other evictions".
+- An arrival, whether it fitted or not, is judged by its memory at the eviction, or just before the
+  overload's end if that came first.
+- An arrival "didn't fit" if the machine has been over its limit ever since. Of several that are each
+  enough, the first is blamed.
+- Growth is measured in one way, whether it's blamed or a recent arrival is compared with it, so both
+  depend on `--window`. A tie in growth goes to the later placement, even among the opening ones.
+- A lowered limit that the machine still fitted under isn't blamed when a tenant then grows, however
+  little.
+- Where no one container is blamed, what an arrival gained after its placement counts as growth, and an
+  opening placement is never counted in "arrivals added". If the overload has lasted since the opening
+  placements, the cause adds "already over its limit when the log began".
+- A container can be blamed for its own eviction, which counts against its service as an offender.
+
+### Cascades, time below strength and origins
 - An eviction leads only to ones that come after it in the log, even within one instant, or if its
   replacement started early.
-- Cascades are listed largest first, offenders by their overloads and then their evictions, and
-  services by their time below strength. Ties go to the earlier cascade, or the first name. An
-  offender's row names its first five machines.
-- Other evictions are listed by time. Within one instant, those that share a culprit stay together.
+- Evictions that are blamed on one container in one overload share a cascade. They're a cascade only
+  if one led to a further eviction, and are otherwise under "other evictions".
 - Time below strength includes first starts, scale-ups and gaps in upgrades. A shortage or a recovery
   that lasts no time neither makes a spell nor splits one.
-- Every count is printed without separators, in warnings too.
+- A new container's origin goes by the predecessor that `--follow` shows, even if that died after the
+  eviction. So one that has replaced nobody by the log's end counts as scaling, even if it covered for
+  another.
+
+### What's printed
 - `--follow`, `--tenants-at` and `--origins` print in place of the report, and can't be combined. Each
   checks the whole log first, so a bad log exits with 1 even if the name that's asked for isn't in it.
 - `--service` needs `--origins`, and a name that some `scale` has. Otherwise it exits with 2.
+- A blamed arrival is shown with the memory of its placement, and with what it grew or shrank to, if
+  that prints differently. One with no predecessor is "an added copy".
+- An early replacement reads "placed 2s earlier", and one from the kill's own instant "after 0s". A
+  victim that's neither replaced nor covered is "not replaced". That includes a spare, or one whose
+  service is left at strength with no spare, unless it's named.
+- Cascades are listed largest first, offenders by their overloads and then their evictions, and
+  services by their time below strength. Ties go to the earlier cascade, or the first name.
+- Other evictions are listed by time. Within one instant, those that share a culprit stay together.
 - Origins are listed by their evictions, then their time, and then their wording, byte by byte as
   names are. Those with the same wording are one row, and one that's charged nothing has no row.
-- An origin's row names five of the services that it hit, by the most time and then by name. One that
-  lost a container but no time is among them.
-- A new container's predecessor is the one that `--follow` shows, even if it died after the eviction.
-  So one that has replaced nobody by the log's end counts as scaling, even if it covered for another.
-- A `scale_down` kill that leaves a service short opens no vacancy, so that time counts as scaling.
+- An offender's row names its first five machines. An origin's row names five of the services that it
+  hit, by the most time and then by name, and one that lost a container but no time counts as hit.
+- Every count is printed without separators, in warnings too.
