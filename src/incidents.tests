@@ -1,13 +1,6 @@
 // Whole logs, with all that the real main prints for them.
-import server/scenarios { CommandResult, run_command }
-import ./logs
-import ./main
-
-fn expect_result(options: Str, log: Str, expected: CommandResult) {
-  scenarios.run(main.main, autostart: false, () => {
-    expect run_command(options, input: logs.json_lines(log)) == expected
-  })
-}
+import server/scenarios { CommandResult }
+import ./command { expect_result }
 
 test "a log that begins over a limit blames nobody for arriving" with scenarios {
   log = """

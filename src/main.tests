@@ -1,8 +1,7 @@
 // These tests run the real main on a simulated machine.
 import server/scenarios { CommandResult, run_command, start_command, write_file }
+import ./command { with_tool }
 import ./logs { LeapMinute }
-
-fn with_tool(scene: fn()) { scenarios.run(main, autostart: false, scene) }
 
 const limit_line = `{"event":"limit","at":"2027-01-08T10:00:00Z","machine":"m","memory":"8Gi"}`
 

@@ -3,8 +3,8 @@ import random
 import time
 import unicode
 import server/scenarios { CommandResult, run_command }
+import ./command { expect_result, with_tool }
 import ./logs
-import ./main
 import ./model { Blame, Link, Loss, Ouster, Pod, World, minutes, random_world, services }
 
 // Runs the tool on the log, with the instants shuffled and each one's settings put last.
@@ -16,11 +16,8 @@ fn expect_output(world: World, options: Str, expected: Str) {
     (ranks[minute], line.contains(" limit ") or line.contains(" scale "))
   })
 
-  scenarios.run(main.main, autostart: false, () => {
-    arguments = "--window {span(world, world.window)} {options}".trim()
-    expect run_command(arguments, input: logs.json_lines(lines.join("\n")))
-      == CommandResult { stdout: expected }
-  })
+  arguments = "--window {span(world, world.window)} {options}".trim()
+  expect_result(arguments, lines.join("\n"), CommandResult { stdout: expected })
 }
 
 fn instant(world: World, minute: Int) -> Text {
@@ -342,12 +339,8 @@ test "any placement or kill that's logged twice is refused at its second line" (
 
   words = line.words().list()
   problem = if words[1] == "place" { "is already running" } else { "isn't running" }
-  scenarios.run(main.main, autostart: false, () => {
-    expect run_command("", input: logs.json_lines(script.join("\n"))) == CommandResult {
-      exit_code: 1,
-      stderr: "hog: -:{index + 2}: container {words[2]} {problem}\n",
-    }
-  })
+  stderr = "hog: -:{index + 2}: container {words[2]} {problem}\n"
+  expect_result("", script.join("\n"), CommandResult { exit_code: 1, stderr })
 }
 
 test "a skipped sample ends a log just as an event that changes nothing does" (seed: u64)
@@ -357,7 +350,7 @@ test "a skipped sample ends a log just as an event that changes nothing does" (s
   end = world.minute_length * (minutes + 1)
   skipped = logs.json_lines("{end} sample nobody 1")
   unchanged = logs.json_lines("{end} scale s0 {world.after(minutes).wanted[0]}")
-  scenarios.run(main.main, autostart: false, () => {
+  with_tool(() => {
     result = run_command("", input: log + skipped)
     expect result.exit_code == 0 and result.stdout == run_command("", input: log + unchanged).stdout
   })
