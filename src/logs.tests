@@ -62,6 +62,22 @@ pub fn replay(script: Str, window: Duration = 1h) -> Cluster {
   cluster.replay(entries, window)
 }
 
+// The start of many tests' logs, in which hog-1 takes m over its limit, and n has 3Gi free.
+pub const growing_hog = """
+  0 limit m 10Gi
+  0 limit n 10Gi
+  0 limit p 10Gi
+  0 scale db 2
+  0 scale cache 1
+  0 scale hog 1
+  0 place db-0 m 4Gi
+  0 place hog-1 m 4Gi
+  0 place db-1 p 4Gi
+  0 place cache-1 n 7Gi
+  100s sample hog-1 7Gi
+
+  """
+
 pub type Year = Int where 1 <= it <= 9998
 
 // A minute that may have a leap second, as it's written in some time zone.

@@ -5,40 +5,6 @@ import ./logs { LeapMinute }
 
 const limit_line = `{"event":"limit","at":"2027-01-08T10:00:00Z","machine":"m","memory":"8Gi"}`
 
-test "files and standard input are read together" with scenarios {
-  with_tool(() => {
-    write_file("a", limit_line)
-    result = run_command("- a", input: logs.json_lines("1 place api-1 m 1\n0 scale api 1"))
-    expect result.stdout.starts_with("1 container of 1 service on 1 machine: 0 evicted")
-  })
-}
-
-test "a line that can't be read is named, and nothing is reported" with scenarios {
-  with_tool(() => {
-    write_file("a", limit_line)
-    write_file("b", "{limit_line}\n\n{limit_line.replace("machine", "node")}\n")
-    expect run_command("a b")
-      == CommandResult { exit_code: 1, stderr: "hog: b:3: \"machine\": is needed\n" }
-  })
-}
-
-test "a missing file or a wrong option exits with 2" with scenarios {
-  with_tool(() => {
-    expect run_command("x")
-      == CommandResult { exit_code: 2, stderr: "hog: \"x\": no such file or folder\n" }
-    expect run_command("--wrong").exit_code == 2
-  })
-}
-
-test "a reader that goes away ends the tool with 141" with scenarios {
-  with_tool(() => {
-    write_file("a", limit_line)
-    process = start_command("a")
-    process.close_output()
-    expect process.wait_for_exit(1m) == 141
-  })
-}
-
 const two_machines = """
   0 limit n 4Gi
   0 limit m 8Gi
@@ -48,20 +14,26 @@ const two_machines = """
   6 kill api-1 evicted
   """
 
-test "--tenants-at lists each machine's tenants, counting the events of that instant"
-    with scenarios {
-  with_tool(() => {
-    write_file("a", logs.json_lines(two_machines))
-    expected = """
-      m: 512.0 MiB over its 8.0 GiB
-        api-2  api    8.0 GiB
-        api-1  api  512.0 MiB
-      n: using 0 B of its 4.0 GiB
+// Reading the logs.
 
-      """
-    expect run_command("a --tenants-at 2027-01-08T10:05:00Z") == CommandResult { stdout: expected }
-    expect run_command("a --tenants-at 2027-01-08T09:00:00Z")
-      == CommandResult { stdout: "No machines are known at that time.\n" }
+test "files and standard input are read together" with scenarios {
+  with_tool(() => {
+    write_file("a", limit_line)
+    result = run_command("- a", input: logs.json_lines("1 place api-1 m 1\n0 scale api 1"))
+    expect result.stdout.starts_with("1 container of 1 service on 1 machine: 0 evicted")
+  })
+}
+
+test "the opening placements are the earliest, whichever files they're in" with scenarios {
+  with_tool(() => {
+    write_file(
+      "a",
+      logs.json_lines("0 limit m 8\n0 scale a 3\n2 place a-3 m 1\n3 kill a-1 evicted"),
+    )
+    write_file("b", logs.json_lines("1 place a-1 m 4"))
+    write_file("c", logs.json_lines("1 place a-2 m 5"))
+    expect run_command(each("a b c", "c b a")).stdout
+      .contains("when the log began; arrivals added 1 B and growth added 0 B\n")
   })
 }
 
@@ -73,34 +45,37 @@ test "skipped samples get a warning" with scenarios {
   })
 }
 
-test "--follow lists a container's predecessors and replacements" with scenarios {
-  with_tool(() => {
-    later = "\n7 place api-3 n 1Gi\n8 place api-4 m 1Gi\n9 kill api-2 scale_down"
-    write_file("a", logs.json_lines(two_machines + later))
-    expected = """
-      container  machine  placed                fate
-      api-1      m        2027-01-08T10:00:00Z  evicted after 6m0s
-      api-3      n        2027-01-08T10:07:00Z  still running
+// Bad lines, and other ways to fail.
 
-      """
-    expect run_command("a --follow api-1") == CommandResult { stdout: expected }
-    expect run_command("a --follow api-3") == CommandResult { stdout: expected }
-    expect run_command("a --follow db-1")
-      == CommandResult { exit_code: 2, stderr: "hog: no container is named db-1\n" }
-    expect run_command("a --follow api-1 --tenants-at 2027-01-08T10:05:00Z").exit_code == 2
+test "a line that can't be read is named, and nothing is reported" with scenarios {
+  with_tool(() => {
+    write_file("a", limit_line)
+    write_file("b", "{limit_line}\n\n{limit_line.replace("machine", "node")}\n")
+    expect run_command("a b")
+      == CommandResult { exit_code: 1, stderr: "hog: b:3: \"machine\": is needed\n" }
   })
 }
 
-test "--window sets how far back growth is measured, which is otherwise an hour" with scenarios {
+test "a `replaces` that's neither a name nor null makes a bad line" with scenarios {
+  (value, problem) = each(
+    ("7", "must be a string"),
+    ("false", "must be a string"),
+    (`["a-1"]`, "must be a string"),
+    (`""`, "must be a name, with no control characters"),
+    (`" "`, "must be a name, with no control characters"),
+    (`"a\u001b"`, "must be a name, with no control characters"),
+  )
+  log = """
+    0 limit m 10Gi
+    0 scale a 1
+    0 place a-1 m 4Gi
+    10s kill a-1 evicted
+    20s place a-2 m 4Gi replaces null
+    """
   with_tool(() => {
-    start = "-90 limit m 10\n-90 scale a 2\n-90 place a-1 m 1\n-90 place a-2 m 1\n"
-    leak = "-61 sample a-1 4\n-60 sample a-1 6\n-30 sample a-1 9\n0 sample a-1 10\n"
-    write_file("a", logs.json_lines(start + leak + "1 kill a-2 evicted"))
-    for (options, bytes) in [("a", 6), ("a --window 0s", 1), ("a --window 61m", 9)] {
-      expect run_command(options).stdout.contains("cause: a-1 (a) grew by {bytes} B\n")
-    }
-
-    expect run_command("a --window=-1s").exit_code == 2
+    write_file("log.jsonl", logs.json_lines(log).replace("null", value))
+    expect run_command("log.jsonl")
+      == CommandResult { exit_code: 1, stderr: "hog: log.jsonl:5: \"replaces\": {problem}\n" }
   })
 }
 
@@ -129,6 +104,93 @@ test "a bad line spoils every kind of output, even if it's after the time that w
   })
 }
 
+test "a missing file or a wrong option exits with 2" with scenarios {
+  with_tool(() => {
+    expect run_command("x")
+      == CommandResult { exit_code: 2, stderr: "hog: \"x\": no such file or folder\n" }
+    expect run_command("--wrong").exit_code == 2
+  })
+}
+
+test "a reader that goes away ends the tool with 141" with scenarios {
+  with_tool(() => {
+    write_file("a", limit_line)
+    process = start_command("a")
+    process.close_output()
+    expect process.wait_for_exit(1m) == 141
+  })
+}
+
+// Options that go together, and --window.
+
+test "--origins can't be combined with another kind of output" with scenarios {
+  with_tool(() => {
+    other = each("--follow api-1", "--tenants-at 2027-01-08T10:05:00Z")
+    result = run_command("--origins {other}", input: logs.json_lines(two_machines))
+    expect result.exit_code == 2 and result.stdout == ""
+    expect result.stderr.contains("--origins can't be combined with --tenants-at or --follow")
+  })
+}
+
+test "--service needs --origins" with scenarios {
+  with_tool(() => {
+    other = each("", " --follow api-1", " --tenants-at 2027-01-08T10:05:00Z")
+    result = run_command("--service api{other}", input: logs.json_lines(two_machines))
+    expect result.exit_code == 2 and result.stdout == ""
+    expect result.stderr.contains("--service needs --origins")
+  })
+}
+
+test "--window sets how far back growth is measured, which is otherwise an hour" with scenarios {
+  with_tool(() => {
+    start = "-90 limit m 10\n-90 scale a 2\n-90 place a-1 m 1\n-90 place a-2 m 1\n"
+    leak = "-61 sample a-1 4\n-60 sample a-1 6\n-30 sample a-1 9\n0 sample a-1 10\n"
+    write_file("a", logs.json_lines(start + leak + "1 kill a-2 evicted"))
+    for (options, bytes) in [("a", 6), ("a --window 0s", 1), ("a --window 61m", 9)] {
+      expect run_command(options).stdout.contains("cause: a-1 (a) grew by {bytes} B\n")
+    }
+
+    expect run_command("a --window=-1s").exit_code == 2
+  })
+}
+
+// --tenants-at and --follow.
+
+test "--tenants-at lists each machine's tenants, counting the events of that instant"
+    with scenarios {
+  with_tool(() => {
+    write_file("a", logs.json_lines(two_machines))
+    expected = """
+      m: 512.0 MiB over its 8.0 GiB
+        api-2  api    8.0 GiB
+        api-1  api  512.0 MiB
+      n: using 0 B of its 4.0 GiB
+
+      """
+    expect run_command("a --tenants-at 2027-01-08T10:05:00Z") == CommandResult { stdout: expected }
+    expect run_command("a --tenants-at 2027-01-08T09:00:00Z")
+      == CommandResult { stdout: "No machines are known at that time.\n" }
+  })
+}
+
+test "--follow lists a container's predecessors and replacements" with scenarios {
+  with_tool(() => {
+    later = "\n7 place api-3 n 1Gi\n8 place api-4 m 1Gi\n9 kill api-2 scale_down"
+    write_file("a", logs.json_lines(two_machines + later))
+    expected = """
+      container  machine  placed                fate
+      api-1      m        2027-01-08T10:00:00Z  evicted after 6m0s
+      api-3      n        2027-01-08T10:07:00Z  still running
+
+      """
+    expect run_command("a --follow api-1") == CommandResult { stdout: expected }
+    expect run_command("a --follow api-3") == CommandResult { stdout: expected }
+    expect run_command("a --follow db-1")
+      == CommandResult { exit_code: 2, stderr: "hog: no container is named db-1\n" }
+    expect run_command("a --follow api-1 --tenants-at 2027-01-08T10:05:00Z").exit_code == 2
+  })
+}
+
 test "--follow lists each chain that has the name once, though a name can be used again"
     with scenarios {
   with_tool(() => {
@@ -152,37 +214,20 @@ test "--follow lists each chain that has the name once, though a name can be use
   })
 }
 
-test "a time whose offset takes it out of the years 0 to 9999 is printed as it is" with scenarios {
-  (written, printed) = each(
-    ("0000-01-01T00:00:00+01:00", "-000001-12-31T23:00:00.000Z"),
-    ("9999-12-31T23:59:59-01:00", "+010000-01-01T00:59:59.000Z"),
-  )
-  log = logs.json_lines("0 limit m 1\n0 scale a 1\n0 place a-1 m 1")
-    .replace("{logs.minute(0)}", written)
-  with_tool(() => {
-    expect run_command("--follow a-1", input: log).stdout.contains("  {printed}  ")
-  })
-}
+// --origins. incidents/origins.tests has more.
 
-test "the opening placements are the earliest, whichever files they're in" with scenarios {
+test "--service takes a service that never ran, and skipped samples are treated as for the report"
+    with scenarios {
   with_tool(() => {
-    write_file(
-      "a",
-      logs.json_lines("0 limit m 8\n0 scale a 3\n2 place a-3 m 1\n3 kill a-1 evicted"),
-    )
-    write_file("b", logs.json_lines("1 place a-1 m 4"))
-    write_file("c", logs.json_lines("1 place a-2 m 5"))
-    expect run_command(each("a b c", "c b a")).stdout
-      .contains("when the log began; arrivals added 1 B and growth added 0 B\n")
-  })
-}
+    log = logs.json_lines(two_machines + "\n6 scale db 1\n7 sample api-1 1Gi")
+    stdout = """
+      origin         evictions  knock-on  below strength  first                 services hit
+      scaling of db          0         0            1m0s  2027-01-08T10:06:00Z  db
+      total                  0         0            1m0s
 
-test "--origins can't be combined with another kind of output" with scenarios {
-  with_tool(() => {
-    other = each("--follow api-1", "--tenants-at 2027-01-08T10:05:00Z")
-    result = run_command("--origins {other}", input: logs.json_lines(two_machines))
-    expect result.exit_code == 2 and result.stdout == ""
-    expect result.stderr.contains("--origins can't be combined with --tenants-at or --follow")
+      """
+    stderr = "hog: skipped 1 sample whose container wasn't running, from -:8\n"
+    expect run_command("--origins --service db", input: log) == CommandResult { stdout, stderr }
   })
 }
 
@@ -200,52 +245,7 @@ test "--origins adds up time exactly, though it's more than a Duration or an Int
   })
 }
 
-test "--service needs --origins" with scenarios {
-  with_tool(() => {
-    other = each("", " --follow api-1", " --tenants-at 2027-01-08T10:05:00Z")
-    result = run_command("--service api{other}", input: logs.json_lines(two_machines))
-    expect result.exit_code == 2 and result.stdout == ""
-    expect result.stderr.contains("--service needs --origins")
-  })
-}
-
-test "--service takes a service that never ran, and skipped samples are treated as for the report"
-    with scenarios {
-  with_tool(() => {
-    log = logs.json_lines(two_machines + "\n6 scale db 1\n7 sample api-1 1Gi")
-    stdout = """
-      origin         evictions  knock-on  below strength  first                 services hit
-      scaling of db          0         0            1m0s  2027-01-08T10:06:00Z  db
-      total                  0         0            1m0s
-
-      """
-    stderr = "hog: skipped 1 sample whose container wasn't running, from -:8\n"
-    expect run_command("--origins --service db", input: log) == CommandResult { stdout, stderr }
-  })
-}
-
-test "a `replaces` that's neither a name nor null makes a bad line" with scenarios {
-  (value, problem) = each(
-    ("7", "must be a string"),
-    ("false", "must be a string"),
-    (`["a-1"]`, "must be a string"),
-    (`""`, "must be a name, with no control characters"),
-    (`" "`, "must be a name, with no control characters"),
-    (`"a\u001b"`, "must be a name, with no control characters"),
-  )
-  log = """
-    0 limit m 10Gi
-    0 scale a 1
-    0 place a-1 m 4Gi
-    10s kill a-1 evicted
-    20s place a-2 m 4Gi replaces null
-    """
-  with_tool(() => {
-    write_file("log.jsonl", logs.json_lines(log).replace("null", value))
-    expect run_command("log.jsonl")
-      == CommandResult { exit_code: 1, stderr: "hog: log.jsonl:5: \"replaces\": {problem}\n" }
-  })
-}
+// Leap seconds.
 
 const leap_second = """
   \{"at":"2016-12-31T23:00:00Z","event":"limit","machine":"m","memory":"10Gi"}
@@ -299,6 +299,20 @@ test "--tenants-at takes any leap second as the last microsecond of its minute" 
       expect run_command("--tenants-at {minute.written(seconds)}", input: log)
         == CommandResult { stdout: "m: using 0 B of its 1 B\n" }
     }
+  })
+}
+
+// How times and counts are printed.
+
+test "a time whose offset takes it out of the years 0 to 9999 is printed as it is" with scenarios {
+  (written, printed) = each(
+    ("0000-01-01T00:00:00+01:00", "-000001-12-31T23:00:00.000Z"),
+    ("9999-12-31T23:59:59-01:00", "+010000-01-01T00:59:59.000Z"),
+  )
+  log = logs.json_lines("0 limit m 1\n0 scale a 1\n0 place a-1 m 1")
+    .replace("{logs.minute(0)}", written)
+  with_tool(() => {
+    expect run_command("--follow a-1", input: log).stdout.contains("  {printed}  ")
   })
 }
 
