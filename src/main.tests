@@ -1,6 +1,6 @@
 // These tests run the real main on a simulated machine.
 import server/scenarios { CommandResult, run_command, start_command, write_file }
-import ./command { with_tool }
+import ./command { expect_result, with_tool }
 import ./logs { LeapMinute }
 
 const limit_line = `{"event":"limit","at":"2027-01-08T10:00:00Z","machine":"m","memory":"8Gi"}`
@@ -173,6 +173,32 @@ test "--tenants-at lists each machine's tenants, counting the events of that ins
   })
 }
 
+test "--tenants-at takes a time in any zone, and events from every input" with scenarios {
+  places = """
+    0 place web-2 m 2Gi
+    0 place web-1 m 512Mi
+    0 place db-1 p 6Gi
+    60s place db-2 m 7Gi
+    """
+  settings = "0 limit n 4Gi\n0 limit m 10Gi\n0 limit p 8Gi\n0 scale web 2\n0 scale db 1"
+  input = logs.json_lines("50s kill db-1 crash\n60s sample web-1 2Gi\n61s kill web-2 evicted")
+  stdout = """
+    m: 1.0 GiB over its 10.0 GiB
+      db-2   db   7.0 GiB
+      web-1  web  2.0 GiB
+      web-2  web  2.0 GiB
+    n: using 0 B of its 4.0 GiB
+    p: using 0 B of its 8.0 GiB
+
+    """
+  with_tool(() => {
+    write_file("places", logs.json_lines(places))
+    write_file("settings", logs.json_lines(settings))
+    expect run_command("places - settings --tenants-at 2027-01-08T11:01:00+01:00", input: input)
+      == CommandResult { stdout }
+  })
+}
+
 test "--follow lists a container's predecessors and replacements" with scenarios {
   with_tool(() => {
     later = "\n7 place api-3 n 1Gi\n8 place api-4 m 1Gi\n9 kill api-2 scale_down"
@@ -212,6 +238,20 @@ test "--follow lists each chain that has the name once, though a name can be use
     expect run_command("--follow api-1", input: logs.json_lines(two_machines + later))
       == CommandResult { stdout: expected }
   })
+}
+
+test "--follow takes a container's whole name, and not its service's" with scenarios {
+  log = """
+    0 limit m 10Gi
+    0 limit n 10Gi
+    0 scale db 1
+    0 place db-0 m 4Gi
+    110s kill db-0 evicted
+    111s place db-0 n 1Gi replaces db-0
+    112s sample db-0 4Gi
+    """
+  stderr = "hog: no container is named db\n"
+  expect_result("--follow db", log, CommandResult { exit_code: 2, stderr })
 }
 
 // --origins. incidents/origins.tests has more.

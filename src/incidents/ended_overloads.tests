@@ -88,3 +88,55 @@ test "an overload explains its own tenants' evictions for 60 seconds after it en
     """
   expect_result("", log, CommandResult { stdout })
 }
+
+test "an overload that has ended is judged as it was, whatever has changed since" with scenarios {
+  log = """
+    0 limit m 10Gi
+    0 limit n 10Gi
+    0 scale a 3
+    0 scale db 1
+    0 place a-1 m 2Gi
+    0 place a-2 m 2Gi
+    0 place a-3 m 2Gi
+    0 place db-0 n 6Gi
+    90s sample db-0 11Gi
+    100s kill db-0 evicted
+    110s place db-0 m 6Gi replaces db-0
+    120s kill db-0 crash
+    125s place db-0 m 1Gi replaces db-0
+    130s sample a-1 4Gi
+    140s kill a-1 evicted
+    150s sample a-2 8Gi
+    160s limit m 12Gi
+    165s sample a-2 1Gi
+    170s kill a-3 evicted
+    """
+  stdout = """
+    6 containers of 2 services on 2 machines: 3 evicted, 0 upgraded, 0 scaled down, 1 crashed
+
+    CASCADES
+    Cascade 1: 2 evictions on 2 machines in 40s
+      1. 2027-01-08T10:01:40Z  db-0 (db) evicted from n, 1.0 GiB over its 10.0 GiB
+         cause: db-0 (db) grew by 5.0 GiB
+         replaced by db-0 on m after 10s
+      2. 2027-01-08T10:02:20Z  a-1 (a) evicted from m, using 9.0 GiB of its 10.0 GiB, but over it 20s earlier
+         cause: db-0 (db) arrived with 6.0 GiB, moved there by step 1
+         not replaced
+
+    REPEAT OFFENDERS
+      service  overloads  evictions  by arrival  by growth  machines
+      db               2          2           1          1  n, m
+
+    TIME BELOW STRENGTH
+      service  total  spells  longest  at the end
+      a          30s       1      30s  1 of 3 running
+      db         15s       2      10s  1 of 1 running
+
+    OTHER EVICTIONS
+      - 2027-01-08T10:02:50Z  a-3 (a) evicted from m, using 4.0 GiB of its 12.0 GiB, but over it 10s earlier
+        cause: a-2 (a) grew by 6.0 GiB
+        not replaced
+
+    """
+  expect_result("", log, CommandResult { stdout })
+}

@@ -212,6 +212,34 @@ test "an upgrade's new copy may be evicted before the old one stops" with scenar
   expect_result("--origins", growing_hog + log, CommandResult { stdout })
 }
 
+test "a placement that names nobody, and fills a named container's vacancy, is an added copy"
+    with scenarios {
+  log = """
+    0 limit m 10Gi
+    0 limit n 10Gi
+    0 scale db 2
+    0 scale cache 1
+    0 place db-0 m 2Gi
+    0 place db-1 m 2Gi
+    0 place cache-1 n 7Gi
+    100s kill db-0 crash
+    110s place db-2 m 2Gi replaces db-1
+    120s kill db-1 upgrade
+    150s place db-3 n 4Gi
+    155s kill cache-1 evicted
+    175s place cache-2 m 7Gi
+    """
+  stdout = """
+    origin          evictions  knock-on  below strength  first                 services hit
+    scaling of db           1         0             20s  2027-01-08T10:02:35Z  cache
+    upgrades of db          0         0             30s  2027-01-08T10:02:00Z  db
+    crashes of db           0         0             10s  2027-01-08T10:01:40Z  db
+    total                   1         0            1m0s
+
+    """
+  expect_result("--origins", log, CommandResult { stdout })
+}
+
 // Whom a name means, and the names that are ignored.
 
 test "--follow joins a name to the last container that had it" with scenarios {

@@ -42,3 +42,22 @@ test "time below strength runs to the last event, even if that's a skipped sampl
   stderr = "hog: skipped 1 sample whose container wasn't running, from -:5\n"
   expect_result("", log, CommandResult { stdout, stderr })
 }
+
+test "a dead container's late sample goes to the next container of that name" with scenarios {
+  log = """
+    0 limit m 10Gi
+    0 limit n 10Gi
+    0 scale db 1
+    0 place db-0 m 4Gi
+    110s kill db-0 evicted
+    111s place db-0 n 1Gi replaces db-0
+    112s sample db-0 4Gi
+    """
+  stdout = """
+    m: using 0 B of its 10.0 GiB
+    n: using 4.0 GiB of its 10.0 GiB
+      db-0  db  4.0 GiB
+
+    """
+  expect_result("--tenants-at 2027-01-08T10:02:00Z", log, CommandResult { stdout })
+}
