@@ -36,7 +36,9 @@ pub data Scene {
 
 pub data Culprit {
   id: ContainerId,
-  bytes: Int,  // Its growth, or for an arrival, all of its memory at the eviction.
+  // Its growth, or for an arrival, all of its memory. Either is as the scene has it, which is
+  // earlier than the eviction if the overload had ended.
+  bytes: Int,
   placed_with: Int,
   overload: Overload,  // The one that it's blamed for.
 }
@@ -47,12 +49,12 @@ pub type Cause =
   | limit_cut(from: Int)
   // Nothing was enough by itself. `is_from_start` if the overload has lasted since the log opened.
   | shared(arrived: Int, grown: Int, limit_cut_from: Int?, is_from_start: Bool)
-  | within_limit  // The log doesn't show the machine running out.
+  | unknown  // The victim was in no overload, or none that's recent enough to explain it.
 
 pub fn Cause.culprit(self) -> Culprit? {
   match self {
     :arrival(culprit) | :growth(culprit) => culprit
-    :limit_cut(_) | :shared(_, _, _, _) | :within_limit => none
+    :limit_cut(_) | :shared(_, _, _, _) | :unknown => none
   }
 }
 
@@ -77,7 +79,7 @@ pub fn diagnose(scene: Scene, opened_at: Moment?) -> Cause {
     }
   }
 
-  claim result is not :within_limit
+  claim result is not :unknown
 
   overload = scene.overload
   if decisive_arrival(scene, opened_at) is some(first) {
@@ -90,14 +92,12 @@ pub fn diagnose(scene: Scene, opened_at: Moment?) -> Cause {
   grower = scene.suspects.max_by(suspect => (suspect.growth, suspect.arrival))
     else panic("a machine that's over its limit has a tenant")
   if largest_recent_arrival(scene, opened_at) is some(recent)
-      and would_fit_without(scene, recent.memory)
+      and scene.is_enough(recent.memory)
       and recent.memory > i128(grower.growth) * growth_multiple {
     return :arrival(blame(recent, recent.memory, overload))
   }
 
-  if would_fit_without(scene, grower.growth) {
-    return :growth(blame(grower, grower.growth, overload))
-  }
+  if scene.is_enough(grower.growth) { return :growth(blame(grower, grower.growth, overload)) }
 
   var arrived = 0, grown = 0
   for suspect in scene.suspects {
@@ -124,14 +124,14 @@ fn did_not_fit(suspect: Suspect, overload: Overload, opened_at: Moment?) -> Bool
   suspect.placed_at != opened_at and suspect.arrival >= overload.arrivals_before
 }
 
-fn would_fit_without(scene: Scene, bytes: Int) -> Bool { scene.used - bytes <= scene.limit }
+// Whether that much memory is enough by itself to explain why the machine was over its limit.
+fn Scene.is_enough(self, bytes: Int) -> Bool { @used - bytes <= @limit }
 
 // Returns the first arrival that didn't fit, and without which the rest would.
 fn decisive_arrival(scene: Scene, opened_at: Moment?) -> Suspect? {
   scene.suspects
     .filter(
-      suspect => did_not_fit(suspect, scene.overload, opened_at)
-        and would_fit_without(scene, suspect.memory)
+      suspect => did_not_fit(suspect, scene.overload, opened_at) and scene.is_enough(suspect.memory)
     )
     .min_by(suspect => suspect.arrival)
 }

@@ -19,7 +19,7 @@ fn causes(lines: [Str], window: Duration = 1h) -> Text {
       :growth(culprit) => "growth of {cluster.container(culprit.id).name} by {culprit.bytes}"
       :limit_cut(from) => "cut from {from}"
       :shared(arrived, grown, _, _) => "{arrived} arrived and {grown} grown"
-      :within_limit => "within limit"
+      :unknown => "unknown"
     })
     .join(", ")
 }
@@ -28,7 +28,7 @@ const evict = "9 kill old-2 evicted"
 
 test "an arrival that doesn't fit is blamed, and one that fits exactly isn't" {
   expect causes(["1 place new-1 m 4", evict]) == "arrival of new-1 with 4"
-  expect causes(["1 place new-1 m 3", evict]) == "within limit"
+  expect causes(["1 place new-1 m 3", evict]) == "unknown"
 }
 
 test "a planned kill or a crash is no eviction, even on an overloaded machine" {
@@ -148,7 +148,7 @@ test "an overload explains an eviction for 60 seconds, however it ended" {
   end = each("limit m 11", "sample old-1 1", "kill old-1 crash", "kill new-1 scale_down")
   overload = "1 place new-1 m 4"
   expect causes([overload, "8 {end}", evict]) == "arrival of new-1 with 4"
-  expect causes([overload, "{8m - 1us} {end}", evict]) == "within limit"
+  expect causes([overload, "{8m - 1us} {end}", evict]) == "unknown"
 }
 
 test "an overload that samples end is judged from before all of that instant's" {
@@ -164,5 +164,5 @@ test "an overload that samples end is judged from before all of that instant's" 
 test "only the last overload counts, and only for those who were in it" {
   twice = "1 sample old-1 9\n500s sample old-1 5\n510s place new-1 m 4\n520s kill new-1 crash"
   expect causes([twice, evict]) == "arrival of new-1 with 4"
-  expect causes([twice, "520s place new-1 m 1", "9 kill new-1 evicted"]) == "within limit"
+  expect causes([twice, "520s place new-1 m 1", "9 kill new-1 evicted"]) == "unknown"
 }

@@ -70,7 +70,7 @@ pub spec fn led_to(cluster: Cluster, first: Eviction, second: Eviction) -> Bool 
     :arrival(culprit) => culprit.id == id
     :growth(culprit) =>
       culprit.id == id and culprit.overload.since - replacement.placed_at <= cluster.window
-    :limit_cut(_) | :shared(_, _, _, _) | :within_limit => false
+    :limit_cut(_) | :shared(_, _, _, _) | :unknown => false
   }
 }
 

@@ -17,7 +17,7 @@ pub data Eviction {
   used: Int,
   limit: Int,
   cause: Cause,
-  over_until: Moment?,  // When the machine was last over its limit, if the cause is known.
+  overload_ended: Moment?,  // Set only if the cause is from an overload that had already ended.
 }
 
 pub type Cluster {
@@ -304,7 +304,7 @@ fn Cluster.kill(edit self, kill: Kill) {
       used,
       limit: host.limit,
       cause,
-      over_until,
+      overload_ended: if used > host.limit { none } else { over_until },
     })
   }
 
@@ -394,12 +394,12 @@ spec fn is_strain(services: [Service], machine: Str, then: Snapshot, strain: Str
 }
 
 spec fn is_timely(eviction: Eviction, evicted: Evicted) -> Bool {
-  if eviction.cause is :within_limit {
-    return eviction.used <= eviction.limit and eviction.over_until is none
-  }
+  is_over = eviction.used > eviction.limit
+  if eviction.cause is :unknown { return not is_over and eviction.overload_ended is none }
 
   evicted.strain is some(strain)
-    and eviction.over_until == strain.until
+    and (eviction.overload_ended is none) == is_over
+    and (eviction.overload_ended else eviction.at) == strain.until
     and eviction.at - strain.until <= 60s
 }
 

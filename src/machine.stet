@@ -68,7 +68,7 @@ pub type Machine {
         or (@tenants.get(id) is some(tenant) and tenant.changed_after != @scenes)
     }
   }
-  claim @cause != :within_limit
+  claim @cause != :unknown
   claim if @cause is some(:arrival(culprit)) and @snapshot is some(then) {
     then.tenants.get(culprit.id)?.memory == culprit.bytes
       and then.used - culprit.bytes <= then.limit
@@ -223,13 +223,13 @@ pub fn Machine.explain(
   claim if @scene is some(scene) and at - scene.until <= 60s and is_listed(scene.suspects, victim) {
     result.0 == @cause and result.1 == scene.until
   } else {
-    result.0 is :within_limit and result.1 is none
+    result.0 is :unknown and result.1 is none
   }
 
-  scene = @scene else return (:within_limit, none)
+  scene = @scene else return (:unknown, none)
   if at - scene.until > max_eviction_lag
       or scene.suspects.find_last_where(suspect => suspect.id == victim) is none {
-    return (:within_limit, none)
+    return (:unknown, none)
   }
 
   cause = @cause else blame.diagnose(@with_every_suspect(scene), opened_at)

@@ -327,7 +327,7 @@ test "the evictions and their causes match the model's" (seed: u64) {
       :growth(culprit) => "growth {found.container(culprit.id).name} {culprit.bytes}"
       :limit_cut(from) => "limit {from}"
       :shared(arrived, grown, cut_from, is_from_start) => "shared {arrived} {grown} {cut_from else -1}{if is_from_start { " from start" } else { "" }}"
-      :within_limit => "unknown"
+      :unknown => "unknown"
     }
 
     "{found.container(eviction.victim).name}: {why}"

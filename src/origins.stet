@@ -78,7 +78,7 @@ fn own_origin(cluster: Cluster, eviction: Eviction) -> Origin {
     :growth(culprit) => :growth(cluster.services[culprit.id.service].name)
     :limit_cut(_) => :lowered_limit(machine)
     :shared(_, _, _, _) => :crowding(machine)
-    :within_limit => :unknown
+    :unknown => :unknown
   }
 }
 

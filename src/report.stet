@@ -87,25 +87,22 @@ fn add_step(edit out: Text, bullet: Str, cluster: Cluster, step: Step) {
 
 fn load(eviction: Eviction) -> Text {
   figures = usage(eviction.used, eviction.limit)
-  if eviction.used <= eviction.limit and eviction.over_until is some(end) {
-    return "{figures}, but over it {span(eviction.at - end)} earlier"
-  }
-
-  figures
+  ended = eviction.overload_ended else return figures
+  "{figures}, but over it {span(eviction.at - ended)} earlier"
 }
 
 fn cause(cluster: Cluster, step: Step) -> Text {
   moved = step.parent.map(parent => ", moved there by step {parent + 1}")
   match step.eviction.cause {
     :arrival(culprit) =>
-      "{label(cluster, culprit.id)} {arrival(culprit)}" + (moved else origin(cluster, culprit.id))
+      "{label(cluster, culprit.id)} {arrival(culprit)}{moved else why_placed(cluster, culprit.id)}"
     :growth(culprit) => "{label(cluster, culprit.id)} grew by {size(culprit.bytes)}{moved else ""}"
     :limit_cut(from) => "the machine's limit was lowered from {size(from)}"
     :shared(arrived, grown, limit_cut_from, is_from_start) => {
       start = if is_from_start { "already over its limit when the log began; " } else { "" }
       "no one container; {start}{shares(arrived, grown, limit_cut_from)}"
     }
-    :within_limit => "unknown; the log doesn't show the machine over its limit"
+    :unknown => "unknown; the log doesn't show the machine over its limit"
   }
 }
 
@@ -126,7 +123,7 @@ fn arrival(culprit: Culprit) -> Text {
 }
 
 // Says why a container was placed, where no step of the cascade explains it.
-fn origin(cluster: Cluster, id: ContainerId) -> Text {
+fn why_placed(cluster: Cluster, id: ContainerId) -> Text {
   index = cluster.container(id).predecessor else return ", as an added copy"
   predecessor = cluster.container(ContainerId { ..id, index })
   death = predecessor.death else panic("only a dead container is replaced")

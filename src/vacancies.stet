@@ -1,5 +1,6 @@
-// The dead containers of one service that await a replacement, in the order that they died. Each is
-// known by its position in the service's list of containers.
+// The places that one service's dead containers left, and that no placement has filled yet, oldest
+// first. Each is known by the dead container's position in the service's list. That container may
+// have a replacement already, if a placement named it while it was still running.
 
 pub type Vacancies {
   pub readonly size: Int = 0,
