@@ -1,5 +1,5 @@
 // Decides what used up a machine's memory.
-import ./events { ByteCount }
+import ./events { ByteCount, is_opening_placement }
 import ./service { ContainerId }
 
 // An arrival that fitted can be blamed if it came no longer than this before the overload, and
@@ -58,6 +58,7 @@ pub fn Cause.culprit(self) -> Culprit? {
   }
 }
 
+// Returns the first of the four causes that's enough by itself, or else what each of them did.
 // `opened_at` is the time of the log's opening placements.
 pub fn diagnose(scene: Scene, opened_at: Moment?) -> Cause {
   // An arrival is blamed only if the other tenants would fit, and is never an opening placement.
@@ -81,24 +82,48 @@ pub fn diagnose(scene: Scene, opened_at: Moment?) -> Cause {
 
   claim result is not :unknown
 
-  overload = scene.overload
-  if decisive_arrival(scene, opened_at) is some(first) {
-    return :arrival(blame(first, first.memory, overload))
+  if decisive_arrival(scene, opened_at) is some(culprit) { return :arrival(culprit) }
+  if scene.used <= scene.overload.highest_limit { return :limit_cut(scene.overload.highest_limit) }
+
+  grower = largest_grower(scene)
+  if recent_arrival(scene, opened_at, grower.growth) is some(culprit) { return :arrival(culprit) }
+  if scene.is_enough(grower.growth) { return :growth(scene.blame(grower, grower.growth)) }
+  shared_cause(scene, opened_at)
+}
+
+// Blames the first arrival that didn't fit, and without which the rest would.
+fn decisive_arrival(scene: Scene, opened_at: Moment?) -> Culprit? {
+  first = try scene.suspects
+    .filter(
+      suspect => did_not_fit(suspect, scene.overload, opened_at) and scene.is_enough(suspect.memory)
+    )
+    .min_by(suspect => suspect.arrival)
+  scene.blame(first, first.memory)
+}
+
+// Blames the largest recent arrival, or the later in a tie, if it's enough by itself and dwarfs
+// every tenant's growth.
+fn recent_arrival(scene: Scene, opened_at: Moment?, largest_growth: Int) -> Culprit? {
+  largest = try scene.suspects
+    .filter(suspect => is_recent(suspect, scene.overload, opened_at))
+    .max_by(suspect => (suspect.memory, suspect.arrival))
+  dwarfs_growth = largest.memory > i128(largest_growth) * growth_multiple
+  if dwarfs_growth and scene.is_enough(largest.memory) {
+    scene.blame(largest, largest.memory)
+  } else {
+    none
   }
+}
 
-  if scene.used <= overload.highest_limit { return :limit_cut(overload.highest_limit) }
-
-  // A tie in growth goes to the later arrival.
-  grower = scene.suspects.max_by(suspect => (suspect.growth, suspect.arrival))
+// A tie goes to the later arrival.
+fn largest_grower(scene: Scene) -> read Suspect {
+  scene.suspects.max_by(suspect => (suspect.growth, suspect.arrival))
     else panic("a machine that's over its limit has a tenant")
-  if largest_recent_arrival(scene, opened_at) is some(recent)
-      and scene.is_enough(recent.memory)
-      and recent.memory > i128(grower.growth) * growth_multiple {
-    return :arrival(blame(recent, recent.memory, overload))
-  }
+}
 
-  if scene.is_enough(grower.growth) { return :growth(blame(grower, grower.growth, overload)) }
-
+// Adds up what arrivals and growth each did. What an arrival gained after its placement is growth.
+fn shared_cause(scene: Scene, opened_at: Moment?) -> Cause {
+  overload = scene.overload
   var arrived = 0, grown = 0
   for suspect in scene.suspects {
     if did_not_fit(suspect, overload, opened_at) {
@@ -111,37 +136,25 @@ pub fn diagnose(scene: Scene, opened_at: Moment?) -> Cause {
   }
 
   cut_from = if overload.highest_limit > scene.limit { overload.highest_limit } else { none }
-  :shared(arrived, grown, cut_from, overload.since == opened_at)
+  is_from_start = overload.since == opened_at
+  :shared(arrived, grown, cut_from, is_from_start)
 }
 
-fn blame(suspect: Suspect, bytes: Int, overload: Overload) -> Culprit {
-  Culprit { id: suspect.id, bytes, placed_with: suspect.placed_with, overload }
-}
-
-// Whether the machine has been over its limit ever since this tenant arrived. An opening placement
-// isn't an arrival, since it stands for a container that was already running.
+// Whether the tenant is an arrival, and the machine has been over its limit ever since it came.
 fn did_not_fit(suspect: Suspect, overload: Overload, opened_at: Moment?) -> Bool {
-  suspect.placed_at != opened_at and suspect.arrival >= overload.arrivals_before
+  not is_opening_placement(suspect.placed_at, opened_at)
+    and suspect.arrival >= overload.arrivals_before
+}
+
+// Whether the tenant is an arrival that came shortly before the overload, or during it.
+fn is_recent(suspect: Suspect, overload: Overload, opened_at: Moment?) -> Bool {
+  not is_opening_placement(suspect.placed_at, opened_at)
+    and overload.since - suspect.placed_at <= max_arrival_age
 }
 
 // Whether that much memory is enough by itself to explain why the machine was over its limit.
 fn Scene.is_enough(self, bytes: Int) -> Bool { @used - bytes <= @limit }
 
-// Returns the first arrival that didn't fit, and without which the rest would.
-fn decisive_arrival(scene: Scene, opened_at: Moment?) -> Suspect? {
-  scene.suspects
-    .filter(
-      suspect => did_not_fit(suspect, scene.overload, opened_at) and scene.is_enough(suspect.memory)
-    )
-    .min_by(suspect => suspect.arrival)
-}
-
-// A tie goes to the later arrival.
-fn largest_recent_arrival(scene: Scene, opened_at: Moment?) -> Suspect? {
-  scene.suspects
-    .filter(
-      suspect => suspect.placed_at != opened_at
-        and scene.overload.since - suspect.placed_at <= max_arrival_age
-    )
-    .max_by(suspect => (suspect.memory, suspect.arrival))
+fn Scene.blame(self, suspect: Suspect, bytes: Int) -> Culprit {
+  Culprit { id: suspect.id, bytes, placed_with: suspect.placed_with, overload: @overload }
 }

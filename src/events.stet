@@ -122,6 +122,12 @@ fn decode_event(line: [u8]) -> Event {
   event
 }
 
+// Whether a placement stands for a container that was already running when the log began.
+// `opened_at` is the time of the log's earliest placement.
+pub fn is_opening_placement(placed_at: Moment, opened_at: Moment?) -> Bool {
+  placed_at == opened_at
+}
+
 pub spec fn is_in_order(entries: [Entry]) -> Bool {
   every i in 1..entries.size { entries[i - 1].event.at() <= entries[i].event.at() }
 }

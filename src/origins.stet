@@ -1,7 +1,8 @@
 // Traces evictions, and time below strength, back to where they began.
 import ./cascades { led_to }
 import ./cluster { Cluster, Eviction }
-import ./service { ContainerId }
+import ./events { is_opening_placement }
+import ./service { ContainerId, Service }
 
 pub type Origin =
   | upgrades(service: Text)
@@ -68,7 +69,7 @@ spec fn follows_links(cluster: Cluster, traced: [Traced]) -> Bool {
 // Returns the origin of an eviction that no other led to.
 fn own_origin(cluster: Cluster, eviction: Eviction) -> Origin {
   if cascades.blamed_for_move(cluster, eviction) is some(id)
-      and cluster.container(id).placed_at != cluster.opened_at {
+      and not is_opening_placement(cluster.container(id).placed_at, cluster.opened_at) {
     return why_started(cluster, id)
   }
 
@@ -82,16 +83,11 @@ fn own_origin(cluster: Cluster, eviction: Eviction) -> Origin {
   }
 }
 
-// If the predecessor was evicted, that wasn't earlier in the log, or this would be a knock-on.
 fn why_started(cluster: Cluster, id: ContainerId) -> Origin {
   service = cluster.services[id.service]
-  predecessor = service.containers[id.index].predecessor else return :scaling(service.name)
-  match service.containers[predecessor].death?.reason {
-    :upgrade => :upgrades(service.name)
-    :crash => :crashes(service.name)
-    :evicted => :early_replacements(service.name)
-    :scale_down | none => panic("only a container that's dead, and wasn't scaled down, is replaced")
-  }
+
+  // If the predecessor was evicted, that wasn't earlier in the log, or this would be a knock-on.
+  why_needed(service, cluster.container(id).predecessor, _ => :early_replacements(service.name))
 }
 
 // Returns the origin of a time below strength in which `vacancy` was the service's oldest.
@@ -101,13 +97,21 @@ pub fn shortage_origin(
   vacancy: Size?,
   origin_by_victim: Map<ContainerId, Origin>,
 ) -> Origin {
-  name = cluster.services[service].name
-  index = vacancy else return :scaling(name)
-  id = ContainerId { service, index }
-  match cluster.container(id).death?.reason {
-    :upgrade => :upgrades(name)
-    :crash => :crashes(name)
-    :evicted => origin_by_victim[id]
-    :scale_down | none => panic("only a death that wasn't a scaling down leaves a vacancy")
+  why_needed(
+    cluster.services[service],
+    vacancy,
+    index => origin_by_victim[ContainerId { service, index }],
+  )
+}
+
+// Returns why a service needed another copy. `lost` is the position of the container whose place
+// was to be filled, if there was one, and `if_evicted` gives the answer if that was evicted.
+fn why_needed(service: Service, lost: Size?, if_evicted: fn(Size) -> Origin) -> Origin {
+  index = lost else return :scaling(service.name)
+  match service.containers[index].death?.reason {
+    :upgrade => :upgrades(service.name)
+    :crash => :crashes(service.name)
+    :evicted => if_evicted(index)
+    :scale_down | none => panic("only a death that wasn't a scaling down leaves a place to fill")
   }
 }

@@ -1,5 +1,5 @@
 // A service's containers, and which of them replaced which.
-import ./events { Reason, Replicas }
+import ./events { Reason, Replicas, is_opening_placement }
 import ./shortages { Shortages }
 import ./vacancies { Vacancies }
 
@@ -235,7 +235,8 @@ fn was_placed_for(spare: Container, dead: Container, death: Death, opened_at: Mo
   head_start = death.at - spare.placed_at
 
   // An opening placement doesn't say when its container really started.
-  may_be_early = spare.machine != dead.machine and spare.placed_at != opened_at
+  may_be_early =
+    spare.machine != dead.machine and not is_opening_placement(spare.placed_at, opened_at)
   match death.reason {
     :upgrade => true
     :evicted => head_start == 0s or (may_be_early and head_start <= max_head_start)
