@@ -320,5 +320,9 @@ fn span(duration: Duration) -> Text { time.format_duration(duration) }
 fn long_span(micros: i128) -> Text {
   hours = micros / 1h.micros()
   rest = 1us * Int(micros % 1h.micros())
-  if hours == 0 { span(rest) } else { "{hours}h{span(1h + rest).trim_prefix("1h")}" }
+  if hours == 0 { return span(rest) }
+
+  // After hours, the rest has to read as "0m0.005s", but `span` would write it alone as "5ms". So
+  // it's written after one hour, which is then trimmed off.
+  "{hours}h{span(1h + rest).trim_prefix("1h")}"
 }

@@ -26,6 +26,10 @@ pub data Container {
   named_by: Size? = none,
 }
 
+// Spares were placed above strength, as in an upgrade that starts the new copy first. They're the
+// running containers from position `from` on, and never more than the service is over by.
+data Spares { from: Size = 0, count: Int = 0 }
+
 pub type Service {
   pub readonly name: Text,
   pub readonly containers: List<Container> = [],
@@ -35,10 +39,7 @@ pub type Service {
   // There are never more than the service is short by, so a later scale-up isn't mistaken for a
   // replacement.
   vacancies: Vacancies = Vacancies(),
-  // Spares were placed above strength, as in an upgrade that starts the new copy first. They're
-  // the running containers from `spares_from` on, and never more than the service is over by.
-  spares_from: Size = 0,
-  spare_count: Int = 0,
+  spares: Spares = Spares {},
 }
   // The links agree in both directions, so nobody replaces two containers or is replaced twice.
   claim every index, container in @containers {
@@ -77,7 +78,7 @@ pub type Service {
   }
   // No guess has been made yet about a spare, or about a container that has a vacancy.
   claim every index, container in @containers {
-    index < @spares_from or container.predecessor is none or container.named is not none
+    index < @spares.from or container.predecessor is none or container.named is not none
   }
   claim every index: Size {
     if @vacancies.has(index) { may_be_vacant(@containers, index) }
@@ -114,8 +115,8 @@ pub fn Service.scale(edit self, replicas: Replicas, at: Moment) {
 
   @vacancies.limit_to(replicas - @running)
   @wanted = replicas
+  while @spares.count > max(@running - @wanted, 0) { _ = @spares.promote(@containers) }
   @shortages.record(at, @running < @wanted, @vacancies.oldest())
-  while @spare_count > max(@running - @wanted, 0) { _ = @promote_spare() }
 }
 
 // Adds a container, and returns its position. It fills the vacancy of the one at `named`, if that
@@ -149,7 +150,7 @@ pub fn Service.place(edit self, name: Str, machine: Str, at: Moment, named: Size
   index = @containers.size
   @containers.push(Container { name, machine, placed_at: at })
   @running += 1
-  if @running > @wanted { @spare_count += 1 } else { @spares_from = @containers.size }
+  if @running > @wanted { @spares.count += 1 } else { @spares.from = @containers.size }
   if named is some(predecessor) and can_be_named(@containers[predecessor]) {
     believe(edit @containers, predecessor, index)
     @vacancies.close(predecessor)
@@ -191,11 +192,10 @@ pub fn Service.kill(edit self, index: Size, death: Death, opened_at: Moment?) {
   }
 
   @running -= 1
-  @shortages.record(death.at, @running < @wanted, @vacancies.oldest())
-  if index >= @spares_from {
-    @spare_count -= 1
-  } else if @spare_count > 0 {
-    spare = @promote_spare()
+  if index >= @spares.from {
+    @spares.count -= 1
+  } else if @spares.count > 0 {
+    spare = @spares.promote(@containers)
     if was_placed_for(@containers[spare], @containers[index], death, opened_at) {
       join(edit @containers, index, spare)
     } else {
@@ -203,16 +203,17 @@ pub fn Service.kill(edit self, index: Size, death: Death, opened_at: Moment?) {
     }
   } else if death.reason != :scale_down and @vacancies.size < @wanted - @running {
     @vacancies.add(index)
-    @shortages.record(death.at, true, @vacancies.oldest())
   }
+
+  @shortages.record(death.at, @running < @wanted, @vacancies.oldest())
 }
 
 // Makes the oldest spare a regular container, and returns its position.
-fn Service.promote_spare(edit self) -> Size {
-  var spare = @spares_from
-  while @containers[spare].death is not none { spare += 1 }
-  @spares_from = spare + 1
-  @spare_count -= 1
+fn Spares.promote(edit self, containers: [Container]) -> Size {
+  var spare = @from
+  while containers[spare].death is not none { spare += 1 }
+  @from = spare + 1
+  @count -= 1
   spare
 }
 
