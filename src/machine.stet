@@ -2,22 +2,10 @@
 import ./blame { Cause, Overload, Scene, Suspect }
 import ./events { ByteCount }
 import ./service { ContainerId }
+import ./tenant { Tenant }
 
 // How long after an overload has ended it still explains an eviction.
 const max_eviction_lag = 60s
-
-// A past reading of a tenant's memory, and when the next one superseded it.
-pub data Reading { memory: ByteCount, until: Moment }
-
-pub data Tenant {
-  memory: ByteCount,
-  placed_at: Moment,
-  placed_with: ByteCount,
-  arrival: Int,  // How many containers came to the machine before this one.
-  // The past readings that are lower than every later one, oldest first.
-  lows: List<Reading> = [],
-  changed_after: Int,  // The number of the machine's latest scene when it last changed, or arrived.
-}
 
 // Samples that were taken in one instant, with no other change to the machine between them.
 data Scrape { at: Moment, overload_before: Overload? }
@@ -252,7 +240,7 @@ fn Machine.with_every_suspect(self, take scene: Scene) -> Scene {
     }
 
     if tenant.changed_after != @scenes {
-      scene.suspects.push(tenant.suspect(id, scene.overload.since - @window))
+      scene.suspects.push(suspect_of(tenant, id, scene.overload.since - @window))
     }
   }
 
@@ -275,7 +263,7 @@ fn Machine.note_suspect(edit self, id: ContainerId) {
   edit scene = @scene else return
   edit tenant = @tenants[id]
   if tenant.changed_after == @scenes { return }
-  scene.suspects.push(tenant.suspect(id, scene.overload.since - @window))
+  scene.suspects.push(suspect_of(tenant, id, scene.overload.since - @window))
   tenant.changed_after = @scenes
 }
 
@@ -296,25 +284,13 @@ fn Machine.overload_after(
   Overload { number: @overloads, since: at, highest_limit: @limit, arrivals_before: @arrivals }
 }
 
-fn Tenant.measure(edit self, memory: ByteCount, at: Moment) {
-  @lows.push(Reading { memory: @memory, until: at })
-  while @lows.last() is some(low) and low.memory >= memory { _ = @lows.pop() }
-  @memory = memory
-}
-
-fn Tenant.suspect(self, id: ContainerId, start: Moment) -> Suspect {
+fn suspect_of(tenant: Tenant, id: ContainerId, start: Moment) -> Suspect {
   Suspect {
     id,
-    memory: @memory,
-    growth: @growth_since(start),
-    placed_at: @placed_at,
-    placed_with: @placed_with,
-    arrival: @arrival,
+    memory: tenant.memory,
+    growth: tenant.growth_since(start),
+    placed_at: tenant.placed_at,
+    placed_with: tenant.placed_with,
+    arrival: tenant.arrival,
   }
-}
-
-// Returns how far the tenant's memory is above the lowest that it has been since `start`.
-fn Tenant.growth_since(self, start: Moment) -> Int {
-  lowest = @lows.get(@lows.partition_point(low => low.until < start)) else return 0
-  @memory - lowest.memory
 }
