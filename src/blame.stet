@@ -25,14 +25,8 @@ pub data Suspect {
   arrival: Int,
 }
 
-// A machine that was over its limit, just before a change at `until`.
-pub data Scene {
-  overload: Overload,
-  until: Moment,
-  used: ByteCount,
-  limit: ByteCount,
-  suspects: List<Suspect>,
-}
+// A machine that was over its limit, with all of its tenants. flashback.stet makes these.
+pub data Scene { overload: Overload, used: ByteCount, limit: ByteCount, suspects: List<Suspect> }
 
 pub data Culprit {
   id: ContainerId,

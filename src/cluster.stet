@@ -5,7 +5,8 @@ import ./facts {
   Evicted, Facts, Live, Strain, copies_of, facts_of, is_consistent, memory_on, micros_short,
   no_facts,
 }
-import ./machine { Machine, Snapshot, TooMuchMemory }
+import ./flashback { Flashback }
+import ./machine { Machine, TooMuchMemory }
 import ./service { Container, ContainerId, Death, Service }
 
 data Running { id: ContainerId, machine: Size }
@@ -208,6 +209,11 @@ fn Cluster.set_limit(edit self, limit: Limit) {
 
   index = @machine_by_name.get_or_insert(limit.machine, @machines.size)
   if index == @machines.size {
+    prove every name, live in @facts.running {
+      @running_by_name.has(name) and live.machine != limit.machine
+    }
+
+    prove memory_on(@facts.running, limit.machine) == 0
     @machines.push(Machine(limit.machine, limit.memory.bytes, @window))
   }
 
@@ -252,7 +258,9 @@ fn Cluster.place(edit self, place: Place) {
   // The machine goes first, since it may refuse.
   id = ContainerId { service, index: @services[service].containers.size }
   @machines[machine].admit(id, place.memory.bytes, place.at)
+  prove remembers_strain(@services, @machines[machine], @facts.after(:place(place)))
   _ = @services[service].place(place.container, place.machine, place.at, named)
+  proof strains_survive(old @services, @services)
   if edit @latest_by_name.get(place.container) is some(latest) { latest = id }
   @running_by_name[place.container] = Running { id, machine }
   @opened_at = @opened_at else place.at
@@ -357,7 +365,7 @@ spec fn has_load(eviction: Eviction, evicted: Evicted) -> Bool {
 }
 
 spec fn remembers_strain(services: [Service], machine: Machine, facts: Facts) -> Bool {
-  then = machine.snapshot else return true
+  then = machine.flashback else return true
   facts.strains.get(machine.name) is some(strain)
     and is_strain(services, machine.name, then, strain)
 }
@@ -373,13 +381,13 @@ proof fn strains_survive(before: [Service], after: [Service]) {
     }
   }
 
-  claim every machine: Text, then: Snapshot, strain: Strain {
+  claim every machine: Text, then: Flashback, strain: Strain {
     if is_strain(before, machine, then, strain) { is_strain(after, machine, then, strain) }
   }
 }
 
 // Whether the two agree about a machine that was over its limit, and about each of its tenants.
-spec fn is_strain(services: [Service], machine: Str, then: Snapshot, strain: Strain) -> Bool {
+spec fn is_strain(services: [Service], machine: Str, then: Flashback, strain: Strain) -> Bool {
   then.until == strain.until
     and then.limit == strain.limit
     and then.used == memory_on(strain.running, machine)
