@@ -42,7 +42,7 @@ fn placement(container: Str, machine: Str, memory: Str) -> List<(Str, Str)> {
   ]
 }
 
-pub fn time_of(line: Str) -> Moment {
+fn time_of(line: Str) -> Moment {
   word = line.cut(' ').0
   if word.to_int() is some(minutes) { return minute(minutes) }
   minute(0) + (time.parse_duration(word) else panic("a script's line begins with its time"))

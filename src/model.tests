@@ -3,14 +3,12 @@
 import random
 import time
 import ./cascades
-import ./cluster { Cluster }
-import ./logs
+import ./model/timeline {
+  Action, Event, Fate, Placement, Timeline, fate_of, minutes, placement_of, services,
+}
 import ./offenders
 import ./origins
 import ./report
-
-pub const services = 3
-pub const minutes = 40
 
 // The choices for how long one of the model's minutes lasts in the log.
 const minute_lengths = [20s, 1m, 10m]
@@ -51,11 +49,9 @@ pub data Ouster {
 }
 
 pub data World {
-  minute_length: Duration,
-  window: Int,
+  log: Timeline,
   is_steady: Bool,  // Whether memory changes only a little from one sample to the next.
   pictures: List<Picture>,
-  script: List<Text>,
   evictions: List<Ouster>,
 }
 
@@ -91,10 +87,10 @@ pub fn World.after(self, minute: Int) -> read Picture {
   @pictures.last_where(picture => picture.minute == minute) else panic("every minute has an event")
 }
 
-fn World.add(edit self, picture: Picture, line: Str, machine: Int? = none) {
-  is_after_sample = line.starts_with("sample ")
+fn World.add(edit self, picture: Picture, action: Action, machine: Int? = none) {
+  is_after_sample = action is :sample(_, _)
   @pictures.push(Picture { ..picture, changed_machine: machine, is_after_sample })
-  @script.push("{@minute_length * picture.minute} {line}")
+  @log.events.push(Event { minute: picture.minute, action })
 }
 
 pub fn random_world(seed: u64) -> World {
@@ -103,9 +99,15 @@ pub fn random_world(seed: u64) -> World {
   window = windows[rng.below(windows.size)]
   minute_length = minute_lengths[rng.below(minute_lengths.size)]
   is_steady = rng.below(3) == 0
-  var world = World { minute_length, window, is_steady, pictures: [], script: [], evictions: [] }
-  for machine in 0..3 { world.add(now, "limit m{machine} 12", machine) }
-  for service in 0..services { world.add(now, "scale s{service} 2") }
+  var world = World {
+    log: Timeline { minute_length, window },
+    is_steady,
+    pictures: [],
+    evictions: [],
+  }
+
+  for machine in 0..3 { world.add(now, :limit(machine, 12), machine) }
+  for service in 0..services { world.add(now, :scale(service, 2)) }
 
   // Some logs are spread out, and in others a great deal happens within one instant.
   most_at_once = [4, 4, 12][rng.below(3)]
@@ -118,12 +120,12 @@ pub fn random_world(seed: u64) -> World {
     if rng.below(4) == 0 {
       machine = rng.below(3)
       now.limits[machine] = 6 + rng.below(10)
-      world.add(now, "limit m{machine} {now.limits[machine]}", machine)
+      world.add(now, :limit(machine, now.limits[machine]), machine)
     }
 
     service = rng.below(services)
     if rng.below(6) == 0 { now.wanted[service] = rng.below(6) }
-    world.add(now, "scale s{service} {now.wanted[service]}")
+    world.add(now, :scale(service, now.wanted[service]))
     if minute < first_busy_minute { continue }
 
     count = rng.below(most_at_once + 1)
@@ -131,31 +133,30 @@ pub fn random_world(seed: u64) -> World {
     for _ in 0..count { world.random_event(edit now, edit rng) }
   }
 
-  if rng.below(2) == 0 { world.name_predecessors(edit rng) }
+  if rng.below(2) == 0 { name_predecessors(edit world.log, edit rng) }
   world
 }
 
 // Has most placements name a predecessor. That's often one of the service's latest dead or its
 // latest placed, but may be any container in the log, even one that's placed later.
-fn World.name_predecessors(edit self, edit rng: random.Rng) {
-  everyone = @script.filter(line => line.contains(" place ")).map(line => subject(line))
-  var dead = List<Text>()
-  for edit line in @script {
-    if line.contains(" kill ") { dead.push(subject(line)) }
-    if not line.contains(" place ") or rng.below(4) == 0 { continue }
-    service = subject(line)[..2]
-    placed = everyone[..everyone.find(subject(line)) else panic("it's a placement")]
-    own = (if rng.below(3) == 0 { placed } else { dead[..] }).filter(
-      name => name.starts_with(service)
-    )
-    name =
-      rng.choice(if rng.below(3) == 0 { everyone[..] } else { own.last_items(3) }) else "nobody"
-    line.add(" replaces {name}")
+fn name_predecessors(edit log: Timeline, edit rng: random.Rng) {
+  everyone = log.events.filter_map(event => event.placement())
+  var placed = List<Placement>(), dead = List<Placement>()
+  for edit event in log.events {
+    if event.action is :kill(name, _) { dead.append(placed.filter(pod => pod.name == name)) }
+    if edit event.action is :place(placement) {
+      if rng.below(4) != 0 {
+        own = (if rng.below(3) == 0 { placed[..] } else { dead[..] }).filter(
+          other => other.service == placement.service
+        )
+        choices = if rng.below(3) == 0 { everyone[..] } else { own.last_items(3) }
+        placement.replaces = rng.choice(choices)?.name else "nobody"
+      }
+
+      placed.push(placement)
+    }
   }
 }
-
-// Returns the name of what a script's line is about.
-fn subject(line: Str) -> Text { line.words().list()[2] }
 
 // Any event may happen at any time. But half of the time, a placement is of a service that's short,
 // and a kill is on a machine that's over its limit, since that's how cascades come about. Half of
@@ -174,7 +175,7 @@ fn World.random_event(edit self, edit now: Picture, edit rng: random.Rng) {
     memory = rng.below(9)
     pod = Pod { name, service, machine, placed_with: memory, memory, born }
     now.pods.push(pod)
-    return @add(now, "place {pod.name} m{pod.machine} {pod.memory}", machine)
+    return @add(now, :place(Placement { name, service, machine, memory }), machine)
   }
 
   var index = rng.below(now.pods.size)
@@ -188,7 +189,7 @@ fn World.random_event(edit self, edit now: Picture, edit rng: random.Rng) {
         rng.below(9)
       }
 
-      @add(now, "sample {now.pods[other].name} {now.pods[other].memory}", machine)
+      @add(now, :sample(now.pods[other].name, now.pods[other].memory), machine)
     }
 
     return
@@ -199,12 +200,12 @@ fn World.random_event(edit self, edit now: Picture, edit rng: random.Rng) {
   }
 
   pod = now.pods.remove(index)
-  reason = ["evicted", "evicted", "evicted", "upgrade", "scale_down", "crash"][rng.below(6)]
-  if reason == "evicted" {
+  fate = [Fate.evicted, :evicted, :evicted, :upgrade, :scale_down, :crash][rng.below(6)]
+  if fate is :evicted {
     last_over = @just_ended_overload(pod, now.minute)
     judged = last_over else @pictures.size - 1
     minutes_since_over = last_over.map(over => now.minute - @pictures[over + 1].minute)
-    why = cause(@pictures[..judged + 1], pod.machine, @window, @minute_length)
+    why = cause(@pictures[..judged + 1], pod.machine, @log.window, @log.minute_length)
     used = now.used(pod.machine) + pod.memory
     limit = now.limits[pod.machine]
     @evictions.push(Ouster {
@@ -218,7 +219,7 @@ fn World.random_event(edit self, edit now: Picture, edit rng: random.Rng) {
     })
   }
 
-  @add(now, "kill {pod.name} {reason}", pod.machine)
+  @add(now, :kill(pod.name, fate), pod.machine)
 }
 
 // Returns the position of the last picture in which the victim's machine was over its limit, if the
@@ -230,7 +231,7 @@ fn World.just_ended_overload(self, victim: Pod, minute: Int) -> Int? {
     }
 
     end = try @pictures.get(index + 1)
-    is_recent = @minute_length * (minute - end.minute) <= 60s
+    is_recent = @log.minute_length * (minute - end.minute) <= 60s
     return if is_recent and picture.pods.any(pod => pod.name == victim.name) { index } else { none }
   }
 
@@ -316,11 +317,9 @@ fn growth(pictures: [Picture], pod: Pod, start: Int) -> Int {
   pod.memory - lowest
 }
 
-fn World.replay(self) -> Cluster { logs.replay(@script.join("\n"), @minute_length * @window) }
-
 test "the evictions and their causes match the model's" (seed: u64) {
   world = random_world(seed)
-  found = world.replay()
+  found = world.log.replay()
   expect world.evictions.map(ouster => ouster.text()) == found.evictions.map(eviction => {
     why: Text = match eviction.cause {
       :arrival(culprit) => "arrival {found.container(culprit.id).name} {culprit.bytes}"
@@ -336,7 +335,7 @@ test "the evictions and their causes match the model's" (seed: u64) {
 
 test "time below strength matches a count of the minutes" (seed: u64) {
   world = random_world(seed)
-  found = world.replay()
+  found = world.log.replay()
   for service in 0..services {
     var short_minutes = 0
     for minute in 0..minutes {
@@ -345,29 +344,31 @@ test "time below strength matches a count of the minutes" (seed: u64) {
 
     spells = found.services[service].shortages.spells(found.end)
     expect spells.sum(spell => spell.length().micros())
-      == (world.minute_length * short_minutes).micros()
+      == (world.log.minute_length * short_minutes).micros()
   }
 }
 
-// Each is "dead>taker". A cover is a spare that took a place without counting as a replacement.
+pub data Takeover { dead: Text, taker: Text }
+
+// A cover is a spare that took a place without counting as a replacement.
 pub data Takeovers {
-  joins: Set<Text> = Set(),
-  covers: Set<Text> = Set(),
+  joins: Set<Takeover> = Set(),
+  covers: Set<Takeover> = Set(),
   oldest_waiting: List<(Int, Text?)> = [],  // The minute, and the oldest vacancy after each event.
 }
 
 // Returns each container of the service whose name counts, with the placement that named it.
-fn World.names_that_count(self, service: Int) -> Map<Text, Text> {
+fn names_that_count(log: Timeline, service: Int) -> Map<Text, Text> {
   var namers = Map<Text, Text>()
-  for index, line in @script {
-    [_, "place", namer, _, _, "replaces", named] = line.words().list() else continue
-    earlier = @script[..index]
-    if namer.starts_with("s{service}")
-        and named.starts_with("s{service}")
-        and earlier.any(other => other.contains(" place {named} "))
-        and not earlier.any(other => other.ends_with(" kill {named} scale_down"))
+  for index, event in log.events {
+    :place(namer) = event.action else continue
+    named = namer.replaces else continue
+    earlier = log.events[..index]
+    if namer.service == service
+        and placement_of(earlier, named)?.service == service
+        and fate_of(earlier, named) != :scale_down
         and not namers.has(named) {
-      namers[named] = namer
+      namers[named] = namer.name
     }
   }
 
@@ -375,53 +376,47 @@ fn World.names_that_count(self, service: Int) -> Map<Text, Text> {
 }
 
 // Whether the log has the container evicted, upgraded or crashed.
-fn World.loses(self, name: Str) -> Bool {
-  @script.any(line => line.contains(" kill {name} ") and not line.ends_with(" scale_down"))
+fn is_lost(log: Timeline, name: Str) -> Bool {
+  fate_of(log.events, name) is some(fate) and fate != :scale_down
 }
 
 pub fn takeovers(world: World, service: Int) -> Takeovers {
   var found = Takeovers {}, waiting = List<Text>(), spares = List<Pod>()
-  namers = world.names_that_count(service)
+  namers = names_that_count(world.log, service)
   for named, namer in namers {
-    if world.loses(named) { _ = found.joins.add("{named}>{namer}") }
+    if is_lost(world.log, named) { _ = found.joins.add(Takeover { dead: named, taker: namer }) }
   }
 
-  for index in 1..world.pictures.size {
-    now = world.pictures[index]
+  for index, now in world.pictures {
     surplus = now.pods.count(pod => pod.service == service) - now.wanted[service]
-    words = world.script[index].words().list()
-    if not words[2].starts_with("s{service}") { continue }
-
-    if words[1] == "place" {
-      if words.get(6) is some(named) and namers.get(named) == words[2] {
+    action = world.log.events[index].action
+    if action is :place(placed) and placed.service == service {
+      if placed.replaces is some(named) and namers.get(named) == placed.name {
         waiting.retain(name => name != named)
       } else if not waiting.is_empty() {
         oldest = waiting.remove(0)
-        if not namers.has(oldest) { _ = found.joins.add("{oldest}>{words[2]}") }
+        if not namers.has(oldest) {
+          _ = found.joins.add(Takeover { dead: oldest, taker: placed.name })
+        }
       }
 
       if surplus > 0 { spares.push(now.pods[now.pods.size - 1]) }
-    } else if words[1] == "kill" {
-      if spares.any(pod => pod.name == words[2]) {
-        spares.retain(pod => pod.name != words[2])
+    } else if action is :kill(dead, fate)
+        and placement_of(world.log.events, dead)?.service == service {
+      if spares.any(pod => pod.name == dead) {
+        spares.retain(pod => pod.name != dead)
       } else if not spares.is_empty() {
         spare = spares.remove(0)
-        lead = world.minute_length * (now.minute - world.pictures[spare.born].minute)
-        is_early_replacement = words[3] == "evicted"
-          and lead <= 60s
-          and now.changed_machine != spare.machine
-          and not is_opening(world.pictures, spare.born)
-        is_timely = words[3] == "upgrade" or lead == 0s or is_early_replacement
-        is_free = not namers.has(words[2]) and not namers.values().has(spare.name)
-        edit kind = if is_timely and is_free and words[3] != "scale_down" {
+        is_free = not namers.has(dead) and not namers.values().has(spare.name)
+        edit kind = if is_free and is_timely(world, spare, now, fate) {
           found.joins
         } else {
           found.covers
         }
 
-        _ = kind.add("{words[2]}>{spare.name}")
-      } else if words[3] != "scale_down" {
-        waiting.push(words[2])
+        _ = kind.add(Takeover { dead, taker: spare.name })
+      } else if fate != :scale_down {
+        waiting.push(dead)
       }
     }
 
@@ -433,11 +428,22 @@ pub fn takeovers(world: World, service: Int) -> Takeovers {
   found
 }
 
+// Whether a spare was placed at a time to replace the container whose kill led to the picture
+// `now`.
+fn is_timely(world: World, spare: Pod, now: Picture, fate: Fate) -> Bool {
+  lead = world.log.minute_length * (now.minute - world.pictures[spare.born].minute)
+  is_early_replacement = fate is :evicted
+    and lead <= 60s
+    and now.changed_machine != spare.machine
+    and not is_opening(world.pictures, spare.born)
+  fate != :scale_down and (fate is :upgrade or lead == 0s or is_early_replacement)
+}
+
 test "the replacements match the model's" (seed: u64) {
   world = random_world(seed)
-  for index, service in world.replay().services {
+  for index, service in world.log.replay().services {
     found = service.containers.filter_map(container => {
-      "{container.name}>{service.containers[try container.successor].name}"
+      Takeover { dead: container.name, taker: service.containers[try container.successor].name }
     })
 
     expect Set.of(found) == takeovers(world, index).joins
@@ -446,8 +452,8 @@ test "the replacements match the model's" (seed: u64) {
 
 test "a predecessor is dead, wasn't scaled down, and is replaced once" (seed: u64) {
   world = random_world(seed)
-  for number, service in world.replay().services {
-    namers = world.names_that_count(number)
+  for number, service in world.log.replay().services {
+    namers = names_that_count(world.log, number)
     var replaced = Set<Int>()
     for container in service.containers {
       index = container.predecessor else continue
@@ -469,75 +475,72 @@ test "a predecessor is dead, wasn't scaled down, and is replaced once" (seed: u6
 // This reads only the log's own lines, so it holds whatever the rules for guessing are.
 test "a name that counts is believed, and no guess contradicts it" (seed: u64) {
   world = random_world(seed)
-  for number, service in world.replay().services {
-    namers = world.names_that_count(number)
+  for number, service in world.log.replay().services {
+    namers = names_that_count(world.log, number)
     for container in service.containers {
       if namers.get(container.name) is some(namer) {
         expect container.successor.map(index => copy service.containers[index].name)
-          == if world.loses(container.name) { namer } else { none }
+          == if is_lost(world.log, container.name) { namer } else { none }
       }
 
       for named, namer in namers {
         if namer != container.name { continue }
         expect container.predecessor.map(index => copy service.containers[index].name)
-          == if world.loses(named) { named } else { none }
+          == if is_lost(world.log, named) { named } else { none }
       }
     }
   }
 }
 
-fn World.without_names(self) -> World {
-  World { ..self, script: @script.map(line => copy line.cut_text(" replaces ").0) }
-}
-
 // This compares two replays, so it holds whatever the model's rules are.
 test "naming predecessors changes no eviction, no blame and no time below strength" (seed: u64) {
-  world = random_world(seed).without_names()
-  var with_names = copy world, rng = random.new(seed)
-  with_names.name_predecessors(edit rng)
-  plain = world.replay()
+  log = random_world(seed).log.without_names()
+  var with_names = copy log, rng = random.new(seed)
+  name_predecessors(edit with_names, edit rng)
+  plain = log.replay()
   named = with_names.replay()
   expect named.evictions == plain.evictions
   expect named.services.map(service => service.shortages.spells(named.end))
     == plain.services.map(service => service.shortages.spells(plain.end))
 }
 
-fn World.predecessors(self) -> List<List<Size?>> {
-  @replay().services.map(service => service.containers.map(container => container.predecessor))
+fn predecessors(log: Timeline) -> List<List<Size?>> {
+  log.replay().services.map(service => service.containers.map(container => container.predecessor))
 }
 
 // The model never uses a name twice. So this gives each container the first short name that's free,
 // whatever its service, and compares that log with one that spells out whom each `replaces` means.
 test "a name that's used again means the last container that had it" (seed: u64) {
   world = random_world(seed)
-  var reused = World { ..world, script: [] }, spelled_out = World { ..world, script: [] }
+  var reused = Timeline { ..world.log, writes_null: true }
+  var spelled_out = copy reused
   var holders = Map<Text, Text>(), short_names = Map<Text, Text>()
-  for index, line in world.script {
-    (event, named) = line.cut_text(" replaces ")
-    name = subject(event)
-    if not event.contains(" place ") {
-      reused.script.push(event.replace(name, short_names.get(name) else name))
-      spelled_out.script.push(event)
-      continue
+  for index, event in world.log.events {
+    match event.action {
+      :limit(_, _) | :scale(_, _) => {}
+      :sample(name, memory) => reused.events[index].action = :sample(short_names[name], memory)
+      :kill(name, fate) => reused.events[index].action = :kill(short_names[name], fate)
+      :place(placed) => {
+        is_taken = List.filled_by(
+          20,
+          n => world.pictures[index].pods.any(pod => holders.get("c{n}") == pod.name),
+        )
+        name = "c{is_taken.find(false) else panic("at most 11 containers run at once")}"
+        replaces = placed.replaces.map(other => copy (short_names.get(other) else "nobody"))
+        meant = replaces.map(short_name => holders.get(short_name)) else none
+        reused.events[index].action = :place(Placement { ..placed, name, replaces })
+        spelled_out.events[index].action = :place(Placement { ..placed, replaces: meant })
+        holders[name] = placed.name
+        short_names[placed.name] = name
+      }
     }
-
-    is_taken = List.filled_by(
-      20,
-      n => world.pictures[index].pods.any(pod => holders.get("c{n}") == pod.name),
-    )
-    short_name = "c{is_taken.find(false) else panic("at most 11 containers run at once")}"
-    wanted = named.map(other => copy (short_names.get(other) else "nobody")) else "null"
-    reused.script.push(event.replace(name, "{name[..2]}/{short_name}") + " replaces {wanted}")
-    spelled_out.script.push("{event} replaces {holders.get(wanted) else "null"}")
-    holders[short_name] = name
-    short_names[name] = short_name
   }
 
-  expect reused.predecessors() == spelled_out.predecessors()
+  expect predecessors(reused) == predecessors(spelled_out)
 }
 
 test "each eviction is reported once, after the one whose replacement caused it" (seed: u64) {
-  found = random_world(seed).replay()
+  found = random_world(seed).log.replay()
   text = report.overview(found)
   expect text.count(" evicted from ") == found.evictions.size
   for eviction in found.evictions {
@@ -559,22 +562,21 @@ test "each eviction is reported once, after the one whose replacement caused it"
 // This reads the log's own lines, so it holds whatever the model's rules for blame are.
 test "a container is only said to have arrived with the memory of its placement" (seed: u64) {
   world = random_world(seed)
-  for line in report.overview(world.replay()).lines() {
+  for line in report.overview(world.log.replay()).lines() {
     ["cause:", name, _, "arrived", "with", bytes, ..] = line.words().list() else continue
-    placement = world.script.first_where(event => event.contains(" place {name} "))
-      else panic("{name} was placed")
-    expect placement.words().get(4) == bytes
+    placement = placement_of(world.log.events, name) else panic("{name} was placed")
+    expect "{placement.memory}" == bytes
   }
 }
 
 // This too reads only the log's own lines.
 test "a container that was running when the log began is never said to have arrived" (seed: u64) {
   world = random_world(seed)
-  text = report.overview(world.replay())
-  placements = world.script.filter(line => line.contains(" place "))
-  for line in placements.filter(line => logs.time_of(line) == logs.time_of(placements[0])) {
-    name = line.words().list()[2]
-    expect not text.contains("cause: {name} ({name.cut('-').0}) arrived")
+  text = report.overview(world.log.replay())
+  opened = world.log.events.first_where(event => event.action is :place(_))?.minute
+  for event in world.log.events.filter(event => event.minute == opened) {
+    :place(pod) = event.action else continue
+    expect not text.contains("cause: {pod.name} (s{pod.service}) arrived")
   }
 }
 
@@ -587,7 +589,7 @@ fn World.limits_before(self, ouster: Ouster) -> List<Int> {
 
 test "an eviction that's blamed on no container names any limit that was taken away" (seed: u64) {
   world = random_world(seed)
-  lines = report.overview(world.replay()).lines()
+  lines = report.overview(world.log.replay()).lines()
   for ouster in world.evictions {
     if ouster.blame() is not none { continue }
     heading = lines.find_where(line => line.contains("Z  {ouster.victim.name} ("))
@@ -607,29 +609,31 @@ test "an eviction just after an overload has the cause that one just before its 
   seed: u64,
 ) {
   world = random_world(seed)
-  found = world.replay()
+  found = world.log.replay()
   for index, ouster in world.evictions {
     if ouster.minutes_since_over is none { continue }
-    end = world.script[ouster.judged + 1].cut(' ').0
-    script = world.script[..ouster.judged + 1] + ["{end} kill {ouster.victim.name} evicted"]
-    sooner = World { ..world, script }.replay().evictions
+    end = world.log.events[ouster.judged + 1].minute
+    kill = Event { minute: end, action: :kill(ouster.victim.name, :evicted) }
+    events = world.log.events[..ouster.judged + 1] + [kill]
+    sooner = Timeline { ..world.log, events }.replay().evictions
     expect sooner.last() is some(last) and last.used > last.limit
     expect found.evictions[index].cause == sooner.last()?.cause
   }
 }
 
+fn sampled_name(event: Event) -> Text? {
+  if event.action is :sample(name, _) { name } else { none }
+}
+
 test "samples that were taken together give one report, in any order" (seed: u64) {
-  world = random_world(seed)
-  var reordered = World { ..world, script: [] }
-  for run in world.script.chunks_by(line => (line.cut(' ').0, line.contains(" sample "))) {
-    // This sorts them by container, and two samples of one container keep their order.
-    is_samples = run[0].contains(" sample ")
-    reordered.script.extend(
-      if is_samples { run.sorted_by(line => line.cut_last(' ').0) } else { run }
-    )
+  log = random_world(seed).log
+  var reordered = Timeline { ..log, events: [] }
+  for run in log.events.chunks_by(event => (event.minute, event.action is :sample(_, _))) {
+    // The sort is stable, so other events keep their order, and so do one container's samples.
+    reordered.events.append(run.sorted_by(event => sampled_name(event) else ""))
   }
 
-  expect report.overview(reordered.replay()) == report.overview(world.replay())
+  expect report.overview(reordered.replay()) == report.overview(log.replay())
 }
 
 // Returns, for each eviction, the position of the earlier one that led to it.
@@ -640,8 +644,8 @@ fn World.parents(self) -> List<Int?> {
     parents.push(@evictions[..index].find_where(earlier => {
       blame = ouster.blame() else return false
       delay = @pictures[blame.overload].minute - @pictures[blame.pod.born].minute
-      replacements[blame.pod.service].has("{earlier.victim.name}>{blame.pod.name}")
-        and (blame.is_arrival or delay <= @window)
+      join = Takeover { dead: earlier.victim.name, taker: blame.pod.name }
+      replacements[blame.pod.service].has(join) and (blame.is_arrival or delay <= @log.window)
     }))
   }
 
@@ -683,7 +687,7 @@ pub fn World.groups(self) -> List<List<Link>> {
 
 test "the groups of evictions, and every link in them, match the model's" (seed: u64) {
   world = random_world(seed)
-  found = world.replay()
+  found = world.log.replay()
   expected = world.groups()
     .map(group => group.map(link => "{link.ouster.victim.name}<{link.parent else -1}"))
   expect expected == cascades.group_evictions(found).map(group => {
@@ -721,7 +725,7 @@ pub fn World.offenders(self) -> List<Record> {
 
 test "the repeat offenders and their order match the model's" (seed: u64) {
   world = random_world(seed)
-  found = offenders.repeat_offenders(world.replay())
+  found = offenders.repeat_offenders(world.log.replay())
   expect world.offenders() == found.map(offender => Record {
     service: offender.service[1..].to_int() else panic("a service's name ends in its number"),
     overloads: offender.overloads.size,
@@ -731,24 +735,17 @@ test "the repeat offenders and their order match the model's" (seed: u64) {
   })
 }
 
-// Returns the reason in the log's line that kills this container.
-fn World.reason_for(self, name: Str) -> Text {
-  line = @script.first_where(line => line.contains(" kill {name} ")) else panic("{name} was killed")
-  line.words().list()[3]
-}
-
 fn World.blamed_origin(self, blame: Blame) -> Text {
   pod = blame.pod
   age = @pictures[blame.overload].minute - @pictures[pod.born].minute
-  is_new = (blame.is_arrival or age <= @window) and not is_opening(@pictures, pod.born)
+  is_new = (blame.is_arrival or age <= @log.window) and not is_opening(@pictures, pod.born)
   if not is_new { return "growth of s{pod.service}" }
 
   joins = takeovers(self, pod.service).joins.keys()
-  join =
-    joins.first_where(pair => pair.ends_with(">{pod.name}")) else return "scaling of s{pod.service}"
-  match @reason_for(join.cut('>').0) {
-    "upgrade" => "upgrades of s{pod.service}"
-    "crash" => "crashes of s{pod.service}"
+  join = joins.first_where(pair => pair.taker == pod.name) else return "scaling of s{pod.service}"
+  match fate_of(@log.events, join.dead) {
+    :upgrade => "upgrades of s{pod.service}"
+    :crash => "crashes of s{pod.service}"
     else => "early replacements of s{pod.service}"
   }
 }
@@ -789,9 +786,9 @@ pub fn World.losses(self) -> List<Loss> {
       if not @after(minute).is_short(service) { continue }
       var origin = "scaling of s{service}"
       if oldest_waiting.last_where(((since, _)) => since <= minute) is some((_, some(dead))) {
-        origin = match @reason_for(dead) {
-          "upgrade" => "upgrades of s{service}"
-          "crash" => "crashes of s{service}"
+        origin = match fate_of(@log.events, dead) {
+          :upgrade => "upgrades of s{service}"
+          :crash => "crashes of s{service}"
           else => traced[
             @evictions.find_where(ouster => ouster.victim.name == dead)
               else panic("{dead} was evicted")
@@ -808,7 +805,7 @@ pub fn World.losses(self) -> List<Loss> {
 
 // This reads only the two outputs, so it holds whatever the rules for origins are.
 test "the origins' rows add up to the report's evictions and time below strength" (seed: u64) {
-  found = random_world(seed).replay()
+  found = random_world(seed).log.replay()
   overview = report.overview(found)
   strengths = overview.cut_text("TIME BELOW STRENGTH\n").1 else panic("the report has that section")
   var evictions = 0, below = 0s
@@ -843,7 +840,7 @@ fn sum_of_rows(text: Str) -> (Int, Duration) {
 
 test "each eviction's origin matches the model's" (seed: u64) {
   world = random_world(seed)
-  found = origins.trace_evictions(world.replay())
+  found = origins.trace_evictions(world.log.replay())
   expect world.origins() == found.map(traced => (traced.origin.wording(), traced.is_knock_on))
 }
 
@@ -858,7 +855,7 @@ test "the random logs have every kind of cause, and cascades" {
   for seed in 0..20 {
     world = random_world(u64(seed))
     causes.add(world.evictions.map(ouster => ouster.text()).join(" "))
-    cascade_count += cascades.group_evictions(world.replay()).count(group => group.is_cascade())
+    cascade_count += cascades.group_evictions(world.log.replay()).count(group => group.is_cascade())
   }
 
   kinds = ["arrival", "growth", "limit", "shared", "from start", "unknown"]
@@ -876,21 +873,24 @@ test "the random logs have evictions after overloads that were ended in every wa
   endings = List.filled_by(60, seed => random_world(u64(seed))).flat_map(world => {
     world.evictions
       .filter(ouster => ouster.minutes_since_over is not none)
-      .map(ouster => copy world.script[ouster.judged + 1])
+      .map(ouster => world.log.events[ouster.judged + 1].action)
   })
 
-  kinds = [" limit ", " sample ", " evicted", " crash"]
-  expect kinds.all(kind => endings.count(line => line.contains(kind)) >= 5)
+  expect endings.count(action => action is :limit(_, _)) >= 5
+  expect endings.count(action => action is :sample(_, _)) >= 5
+  expect endings.count(action => action is :kill(_, :evicted)) >= 5
+  expect endings.count(action => action is :kill(_, :crash)) >= 5
 }
 
 test "the random logs have early replacements and covers" {
-  reports = List.filled_by(60, seed => report.overview(random_world(u64(seed)).replay())).join("")
+  reports =
+    List.filled_by(60, seed => report.overview(random_world(u64(seed)).log.replay())).join("")
   kinds = ["placed 20s earlier", "placed 1m0s earlier", "covered by"]
   expect kinds.all(kind => reports.count(kind) >= 5)
 }
 
 test "the random logs have names that change the joins, and logs with no names" {
-  worlds = List.filled_by(40, seed => random_world(u64(seed)))
-  expect worlds.count(world => world.predecessors() != world.without_names().predecessors()) >= 10
-  expect worlds.count(world => world.script == world.without_names().script) >= 10
+  drawn = List.filled_by(40, seed => random_world(u64(seed)).log)
+  expect drawn.count(log => predecessors(log) != predecessors(log.without_names())) >= 10
+  expect drawn.count(log => log == log.without_names()) >= 10
 }

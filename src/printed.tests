@@ -5,26 +5,29 @@ import unicode
 import server/scenarios { CommandResult, run_command }
 import ./command { expect_result, with_tool }
 import ./logs
-import ./model { Blame, Link, Loss, Ouster, Pod, World, minutes, random_world, services }
+import ./model { Blame, Link, Loss, Ouster, Pod, World, random_world }
+import ./model/timeline { Fate, Timeline, minutes, services }
 
 // Runs the tool on the log, with the instants shuffled and each one's settings put last.
 fn expect_output(world: World, options: Str, expected: Str) {
-  var rng = random.new(u64(world.script.size))
+  var rng = random.new(u64(world.log.events.size))
   ranks = List.filled_by(minutes + 1, _ => rng.below(1000))
-  lines = world.script.sorted_by(line => {
-    minute = (logs.time_of(line) - logs.minute(0)) / world.minute_length
-    (ranks[minute], line.contains(" limit ") or line.contains(" scale "))
+  events = world.log.events.sorted_by(
+    event => (ranks[event.minute], event.action is :limit(_, _) | :scale(_, _))
+  )
+  arguments = "--window {span(world, world.log.window)} {options}".trim()
+  expect_result(arguments, Timeline { ..world.log, events }.script(), CommandResult {
+    stdout: expected,
   })
-
-  arguments = "--window {span(world, world.window)} {options}".trim()
-  expect_result(arguments, lines.join("\n"), CommandResult { stdout: expected })
 }
 
 fn instant(world: World, minute: Int) -> Text {
-  time.Timestamp.of(logs.minute(0) + world.minute_length * minute).text()
+  time.Timestamp.of(logs.minute(0) + world.log.minute_length * minute).text()
 }
 
-fn span(world: World, length: Int) -> Text { time.format_duration(world.minute_length * length) }
+fn span(world: World, length: Int) -> Text {
+  time.format_duration(world.log.minute_length * length)
+}
 
 fn label(pod: Pod) -> Text { "{pod.name} (s{pod.service})" }
 
@@ -36,37 +39,35 @@ fn usage(used: Int, limit: Int) -> Text {
   }
 }
 
-data Life { pod: Pod, placed: Int, ended: Int?, fate: Text, predecessor: Int?, successor: Int? }
+data Life {
+  pod: Pod,
+  placed: Int,
+  ended: Int? = none,
+  fate: Fate? = none,
+  predecessor: Int? = none,
+  successor: Int? = none,
+}
+
+// Says how the container died.
+fn Life.ending(self) -> Str { (@fate else panic("{@pod.name} is dead")).past_tense }
 
 // Returns every container's life, in the order that they were placed. Links are positions in it.
 fn lives_of(world: World) -> List<Life> {
   var lives = List<Life>()
   for index, picture in world.pictures {
-    words = world.script[index].words().list()
     if picture.pods.first_where(pod => pod.born == index) is some(pod) {
-      lives.push(Life {
-        pod,
-        placed: picture.minute,
-        ended: none,
-        fate: "",
-        predecessor: none,
-        successor: none,
-      })
-    } else if words[1] == "kill" {
-      edit life = lives[position_of(lives, words[2])]
+      lives.push(Life { pod, placed: picture.minute })
+    } else if world.log.events[index].action is :kill(name, fate) {
+      edit life = lives[position_of(lives, name)]
       life.ended = picture.minute
-      life.fate = match words[3] {
-        "upgrade" => "upgraded"
-        "scale_down" => "scaled down"
-        "crash" => "crashed"
-        else => "evicted"
-      }
+      life.fate = fate
     }
   }
 
   for service in 0..services {
     for join in model.takeovers(world, service).joins {
-      [before, after] = join.split('>').map(name => position_of(lives, name)) else panic("a pair")
+      before = position_of(lives, join.dead)
+      after = position_of(lives, join.taker)
       lives[before].successor = after
       lives[after].predecessor = before
     }
@@ -80,9 +81,7 @@ fn position_of(lives: [Life], name: Str) -> Int {
 }
 
 fn summary(lives: [Life]) -> Text {
-  deaths = ["evicted", "upgraded", "scaled down", "crashed"].map(
-    fate => "{lives.count(life => life.fate == fate)} {fate}"
-  )
+  deaths = Fate.all.map(fate => "{lives.count(life => life.fate == fate)} {fate.past_tense}")
   "{lives.size} containers of {services} services on 3 machines: {deaths.join(", ")}\n"
 }
 
@@ -101,7 +100,7 @@ fn blame_text(lives: [Life], blame: Blame, parent: Int?) -> Text {
 
   before =
     lives[position_of(lives, blame.pod.name)].predecessor else return "{act}, as an added copy"
-  "{act}, replacing {lives[before].pod.name} ({lives[before].fate})"
+  "{act}, replacing {lives[before].pod.name} ({lives[before].ending()})"
 }
 
 fn nobody(is_from_start: Bool) -> Text {
@@ -117,10 +116,10 @@ fn outcome(world: World, lives: [Life], ouster: Ouster) -> Text {
     return "{replaced} after {span(world, delay)}"
   }
 
-  covers = model.takeovers(world, ouster.victim.service).covers
-  cover = lives.first_where(life => covers.has("{ouster.victim.name}>{life.pod.name}"))
-    else return "not replaced"
-  "covered by {cover.pod.name} on m{cover.pod.machine}, which was already running"
+  covers = model.takeovers(world, ouster.victim.service).covers.keys()
+  cover = covers.first_where(pair => pair.dead == ouster.victim.name) else return "not replaced"
+  spare = lives[position_of(lives, cover.taker)].pod
+  "covered by {spare.name} on m{spare.machine}, which was already running"
 }
 
 fn step_text(world: World, lives: [Life], bullet: Str, link: Link) -> Text {
@@ -267,7 +266,7 @@ test "--follow matches the model's chain" (seed: u64) with scenarios {
   var rows: List<List<Text>> = [["container", "machine", "placed", "fate"]]
   for index in chain {
     life = lives[index]
-    fate = life.ended.map(ended => "{life.fate} after {span(world, ended - life.placed)}")
+    fate = life.ended.map(ended => "{life.ending()} after {span(world, ended - life.placed)}")
     rows.push([
       life.pod.name,
       "m{life.pod.machine}",
@@ -331,23 +330,27 @@ test "--origins for one service matches the model's" (seed: u64) with scenarios 
 
 test "any placement or kill that's logged twice is refused at its second line" (seed: u64)
     with scenarios {
-  var script = random_world(seed).script
-  candidates = script.filter(line => line.contains(" place ") or line.contains(" kill "))
-  line = candidates[Int(seed % u64(candidates.size))]
-  index = script.find(line) else panic("it came from the script")
-  script.insert(index, line)
+  var log = random_world(seed).log
+  candidates = log.events.filter(event => event.action is :place(_) | :kill(_, _))
+  repeated = candidates[Int(seed % u64(candidates.size))]
+  index = log.events.find(repeated) else panic("it came from the log")
+  log.events.insert(index, repeated)
 
-  words = line.words().list()
-  problem = if words[1] == "place" { "is already running" } else { "isn't running" }
-  stderr = "hog: -:{index + 2}: container {words[2]} {problem}\n"
-  expect_result("", script.join("\n"), CommandResult { exit_code: 1, stderr })
+  problem: Text = match repeated.action {
+    :place(pod) => "{pod.name} is already running"
+    :kill(name, _) => "{name} isn't running"
+    else => panic("it's a placement or a kill")
+  }
+
+  stderr = "hog: -:{index + 2}: container {problem}\n"
+  expect_result("", log.script(), CommandResult { exit_code: 1, stderr })
 }
 
 test "a skipped sample ends a log just as an event that changes nothing does" (seed: u64)
     with scenarios {
   world = random_world(seed)
-  log = logs.json_lines(world.script.join("\n"))
-  end = world.minute_length * (minutes + 1)
+  log = logs.json_lines(world.log.script())
+  end = world.log.minute_length * (minutes + 1)
   skipped = logs.json_lines("{end} sample nobody 1")
   unchanged = logs.json_lines("{end} scale s0 {world.after(minutes).wanted[0]}")
   with_tool(() => {
