@@ -3,29 +3,14 @@
 import random
 import time
 import ./cascades
+import ./model/pictures { Picture, Pod, is_opening, pictures_of }
 import ./model/timeline {
   Action, Event, Fate, Placement, Timeline, fate_of, minutes, placement_of, services,
 }
 import ./offenders
 import ./origins
+import ./random/generator { name_predecessors, random_log }
 import ./report
-
-// The choices for how long one of the model's minutes lasts in the log.
-const minute_lengths = [20s, 1m, 10m]
-
-// The choices for --window, in the model's minutes.
-const windows = [0, 1, 3, 6, 12, minutes]
-
-pub data Pod { name: Text, service: Int, machine: Int, placed_with: Int, memory: Int, born: Int }
-
-pub data Picture {
-  minute: Int,
-  limits: [Int; 3],
-  wanted: [Int; services],
-  pods: List<Pod>,
-  changed_machine: Int? = none,  // The one that the latest event was on.
-  is_after_sample: Bool = false,
-}
 
 // `overload` is the position of the first picture in which the machine was over its limit.
 pub data Blame { pod: Pod, bytes: Int, is_arrival: Bool, overload: Int }
@@ -48,12 +33,7 @@ pub data Ouster {
   minutes_since_over: Int?,
 }
 
-pub data World {
-  log: Timeline,
-  is_steady: Bool,  // Whether memory changes only a little from one sample to the next.
-  pictures: List<Picture>,
-  evictions: List<Ouster>,
-}
+pub data World { log: Timeline, pictures: List<Picture>, evictions: List<Ouster> }
 
 fn Ouster.blame(self) -> Blame? {
   if @why is :blamed(blame) { blame } else { none }
@@ -72,166 +52,60 @@ fn Ouster.text(self) -> Text {
   "{@victim.name}: {why}"
 }
 
-pub fn Picture.used(self, machine: Int) -> Int {
-  @pods.filter(pod => pod.machine == machine).sum(pod => pod.memory)
-}
-
-fn Picture.excess(self, machine: Int) -> Int { @used(machine) - @limits[machine] }
-
-pub fn Picture.is_short(self, service: Int) -> Bool {
-  @pods.count(pod => pod.service == service) < @wanted[service]
-}
-
 // Returns the picture after all of that minute's events.
 pub fn World.after(self, minute: Int) -> read Picture {
   @pictures.last_where(picture => picture.minute == minute) else panic("every minute has an event")
 }
 
-fn World.add(edit self, picture: Picture, action: Action, machine: Int? = none) {
-  is_after_sample = action is :sample(_, _)
-  @pictures.push(Picture { ..picture, changed_machine: machine, is_after_sample })
-  @log.events.push(Event { minute: picture.minute, action })
+pub fn World.new(log: Timeline) -> World {
+  pictures = pictures_of(log)
+  World { log, pictures, evictions: evictions_of(log, pictures) }
 }
 
-pub fn random_world(seed: u64) -> World {
-  var rng = random.new(seed)
-  var now = Picture { minute: 0, limits: [12; 3], wanted: [2; services], pods: [] }
-  window = windows[rng.below(windows.size)]
-  minute_length = minute_lengths[rng.below(minute_lengths.size)]
-  is_steady = rng.below(3) == 0
-  var world = World {
-    log: Timeline { minute_length, window },
-    is_steady,
-    pictures: [],
-    evictions: [],
+pub fn random_world(seed: u64) -> World { World(random_log(seed)) }
+
+// Judges each eviction from the pictures before it.
+fn evictions_of(log: Timeline, pictures: [Picture]) -> List<Ouster> {
+  var evictions = List<Ouster>()
+  for index, event in log.events {
+    :kill(name, :evicted) = event.action else continue
+    evictions.push(judge(log, pictures[..index], name, event.minute))
   }
 
-  for machine in 0..3 { world.add(now, :limit(machine, 12), machine) }
-  for service in 0..services { world.add(now, :scale(service, 2)) }
-
-  // Some logs are spread out, and in others a great deal happens within one instant.
-  most_at_once = [4, 4, 12][rng.below(3)]
-
-  // The first placement may come after the first line, and some logs begin in mid-incident.
-  first_busy_minute = rng.below(2)
-  extra_at_first = [0, 12][rng.below(2)]
-  for minute in 0..=minutes {
-    now.minute = minute
-    if rng.below(4) == 0 {
-      machine = rng.below(3)
-      now.limits[machine] = 6 + rng.below(10)
-      world.add(now, :limit(machine, now.limits[machine]), machine)
-    }
-
-    service = rng.below(services)
-    if rng.below(6) == 0 { now.wanted[service] = rng.below(6) }
-    world.add(now, :scale(service, now.wanted[service]))
-    if minute < first_busy_minute { continue }
-
-    count = rng.below(most_at_once + 1)
-      + if minute == first_busy_minute { extra_at_first } else { 0 }
-    for _ in 0..count { world.random_event(edit now, edit rng) }
-  }
-
-  if rng.below(2) == 0 { name_predecessors(edit world.log, edit rng) }
-  world
+  evictions
 }
 
-// Has most placements name a predecessor. That's often one of the service's latest dead or its
-// latest placed, but may be any container in the log, even one that's placed later.
-fn name_predecessors(edit log: Timeline, edit rng: random.Rng) {
-  everyone = log.events.filter_map(event => event.placement())
-  var placed = List<Placement>(), dead = List<Placement>()
-  for edit event in log.events {
-    if event.action is :kill(name, _) { dead.append(placed.filter(pod => pod.name == name)) }
-    if edit event.action is :place(placement) {
-      if rng.below(4) != 0 {
-        own = (if rng.below(3) == 0 { placed[..] } else { dead[..] }).filter(
-          other => other.service == placement.service
-        )
-        choices = if rng.below(3) == 0 { everyone[..] } else { own.last_items(3) }
-        placement.replaces = rng.choice(choices)?.name else "nobody"
-      }
-
-      placed.push(placement)
-    }
+fn judge(log: Timeline, pictures: [Picture], name: Str, minute: Int) -> Ouster {
+  now = pictures[pictures.size - 1]
+  victim = now.pods[now.find(name)]
+  last_over = just_ended_overload(pictures, victim, minute, log.minute_length)
+  judged = last_over else pictures.size - 1
+  Ouster {
+    victim,
+    minute,
+    used: now.used(victim.machine),
+    limit: now.limits[victim.machine],
+    why: cause(pictures[..judged + 1], victim.machine, log.window, log.minute_length),
+    judged,
+    minutes_since_over: last_over.map(over => minute - pictures[over + 1].minute),
   }
-}
-
-// Any event may happen at any time. But half of the time, a placement is of a service that's short,
-// and a kill is on a machine that's over its limit, since that's how cascades come about. Half of
-// the samples cover a whole machine at once.
-fn World.random_event(edit self, edit now: Picture, edit rng: random.Rng) {
-  is_pointed = rng.below(2) == 0
-  if rng.below(11) >= now.pods.size {
-    var service = rng.below(services)
-    for other in 0..services {
-      if is_pointed and not now.is_short(service) { service = other }
-    }
-
-    born = @pictures.size
-    name = "s{service}-{born}"
-    machine = rng.below(3)
-    memory = rng.below(9)
-    pod = Pod { name, service, machine, placed_with: memory, memory, born }
-    now.pods.push(pod)
-    return @add(now, :place(Placement { name, service, machine, memory }), machine)
-  }
-
-  var index = rng.below(now.pods.size)
-  if rng.below(2) == 0 {
-    machine = now.pods[index].machine
-    for other in 0..now.pods.size {
-      if other != index and not (is_pointed and now.pods[other].machine == machine) { continue }
-      now.pods[other].memory = if @is_steady {
-        max(now.pods[other].memory + rng.below(3) - 1, 0)
-      } else {
-        rng.below(9)
-      }
-
-      @add(now, :sample(now.pods[other].name, now.pods[other].memory), machine)
-    }
-
-    return
-  }
-
-  if is_pointed {
-    index = now.pods.find_where(pod => now.excess(pod.machine) > 0) else index
-  }
-
-  pod = now.pods.remove(index)
-  fate = [Fate.evicted, :evicted, :evicted, :upgrade, :scale_down, :crash][rng.below(6)]
-  if fate is :evicted {
-    last_over = @just_ended_overload(pod, now.minute)
-    judged = last_over else @pictures.size - 1
-    minutes_since_over = last_over.map(over => now.minute - @pictures[over + 1].minute)
-    why = cause(@pictures[..judged + 1], pod.machine, @log.window, @log.minute_length)
-    used = now.used(pod.machine) + pod.memory
-    limit = now.limits[pod.machine]
-    @evictions.push(Ouster {
-      victim: pod,
-      minute: now.minute,
-      used,
-      limit,
-      why,
-      judged,
-      minutes_since_over,
-    })
-  }
-
-  @add(now, :kill(pod.name, fate), pod.machine)
 }
 
 // Returns the position of the last picture in which the victim's machine was over its limit, if the
 // victim is in it, and the overload has ended in the last 60 seconds.
-fn World.just_ended_overload(self, victim: Pod, minute: Int) -> Int? {
-  for index, picture in reverse @pictures {
-    if picture.excess(victim.machine) <= 0 or is_mid_scrape(@pictures, index, victim.machine) {
+fn just_ended_overload(
+  pictures: [Picture],
+  victim: Pod,
+  minute: Int,
+  minute_length: Duration,
+) -> Int? {
+  for index, picture in reverse pictures {
+    if picture.excess(victim.machine) <= 0 or is_mid_scrape(pictures, index, victim.machine) {
       continue
     }
 
-    end = try @pictures.get(index + 1)
-    is_recent = @log.minute_length * (minute - end.minute) <= 60s
+    end = try pictures.get(index + 1)
+    is_recent = minute_length * (minute - end.minute) <= 60s
     return if is_recent and picture.pods.any(pod => pod.name == victim.name) { index } else { none }
   }
 
@@ -255,11 +129,6 @@ fn is_mid_scrape(pictures: [Picture], index: Int, machine: Int) -> Bool {
     and before.is_after_sample
     and after.is_after_sample
     and before.minute == after.minute
-}
-
-// Whether the picture is from the minute of the log's earliest placement.
-fn is_opening(pictures: [Picture], index: Int) -> Bool {
-  pictures.first_where(picture => not picture.pods.is_empty())?.minute == pictures[index].minute
 }
 
 fn cause(pictures: [Picture], machine: Int, window: Int, minute_length: Duration) -> Why {
@@ -494,7 +363,7 @@ test "a name that counts is believed, and no guess contradicts it" (seed: u64) {
 
 // This compares two replays, so it holds whatever the model's rules are.
 test "naming predecessors changes no eviction, no blame and no time below strength" (seed: u64) {
-  log = random_world(seed).log.without_names()
+  log = random_log(seed).without_names()
   var with_names = copy log, rng = random.new(seed)
   name_predecessors(edit with_names, edit rng)
   plain = log.replay()
@@ -540,7 +409,7 @@ test "a name that's used again means the last container that had it" (seed: u64)
 }
 
 test "each eviction is reported once, after the one whose replacement caused it" (seed: u64) {
-  found = random_world(seed).log.replay()
+  found = random_log(seed).replay()
   text = report.overview(found)
   expect text.count(" evicted from ") == found.evictions.size
   for eviction in found.evictions {
@@ -626,7 +495,7 @@ fn sampled_name(event: Event) -> Text? {
 }
 
 test "samples that were taken together give one report, in any order" (seed: u64) {
-  log = random_world(seed).log
+  log = random_log(seed)
   var reordered = Timeline { ..log, events: [] }
   for run in log.events.chunks_by(event => (event.minute, event.action is :sample(_, _))) {
     // The sort is stable, so other events keep their order, and so do one container's samples.
@@ -805,7 +674,7 @@ pub fn World.losses(self) -> List<Loss> {
 
 // This reads only the two outputs, so it holds whatever the rules for origins are.
 test "the origins' rows add up to the report's evictions and time below strength" (seed: u64) {
-  found = random_world(seed).log.replay()
+  found = random_log(seed).replay()
   overview = report.overview(found)
   strengths = overview.cut_text("TIME BELOW STRENGTH\n").1 else panic("the report has that section")
   var evictions = 0, below = 0s
@@ -883,14 +752,13 @@ test "the random logs have evictions after overloads that were ended in every wa
 }
 
 test "the random logs have early replacements and covers" {
-  reports =
-    List.filled_by(60, seed => report.overview(random_world(u64(seed)).log.replay())).join("")
+  reports = List.filled_by(60, seed => report.overview(random_log(u64(seed)).replay())).join("")
   kinds = ["placed 20s earlier", "placed 1m0s earlier", "covered by"]
   expect kinds.all(kind => reports.count(kind) >= 5)
 }
 
 test "the random logs have names that change the joins, and logs with no names" {
-  drawn = List.filled_by(40, seed => random_world(u64(seed)).log)
+  drawn = List.filled_by(40, seed => random_log(u64(seed)))
   expect drawn.count(log => predecessors(log) != predecessors(log.without_names())) >= 10
   expect drawn.count(log => log == log.without_names()) >= 10
 }

@@ -5,8 +5,9 @@ import unicode
 import server/scenarios { CommandResult, run_command }
 import ./command { expect_result, with_tool }
 import ./logs
-import ./model { Blame, Link, Loss, Ouster, Pod, World, random_world }
-import ./model/timeline { Fate, Timeline, minutes, services }
+import ./model { Blame, Link, Loss, Ouster, World, random_world }
+import ./model/pictures { Pod }
+import ./model/timeline { Fate, Timeline, machines, minutes, services }
 
 // Runs the tool on the log, with the instants shuffled and each one's settings put last.
 fn expect_output(world: World, options: Str, expected: Str) {
@@ -82,7 +83,7 @@ fn position_of(lives: [Life], name: Str) -> Int {
 
 fn summary(lives: [Life]) -> Text {
   deaths = Fate.all.map(fate => "{lives.count(life => life.fate == fate)} {fate.past_tense}")
-  "{lives.size} containers of {services} services on 3 machines: {deaths.join(", ")}\n"
+  "{lives.size} containers of {services} services on {machines} machines: {deaths.join(", ")}\n"
 }
 
 fn arrival(pod: Pod) -> Text {
@@ -147,10 +148,10 @@ fn is_cascade(group: [Link]) -> Bool { group.any(link => link.parent is not none
 fn cascades_text(world: World, lives: [Life]) -> Text {
   var parts = List<Text>()
   for group in world.groups().filter(group => is_cascade(group)).sorted_by(group => -group.size) {
-    machines = Set.of(group.map(link => link.ouster.victim.machine)).size
+    hosts = Set.of(group.map(link => link.ouster.victim.machine)).size
     length = group[group.size - 1].ouster.minute - group[0].ouster.minute
     var out = "Cascade {parts.size + 1}: {group.size} evictions"
-      + " on {machines.with_noun("machine", "machines")} in {span(world, length)}\n"
+      + " on {hosts.with_noun("machine", "machines")} in {span(world, length)}\n"
     for index, link in group {
       padding = if group.size >= 10 and index < 9 { "   " } else { "  " }
       out.add(step_text(world, lives, "{padding}{index + 1}. ", link))
@@ -239,7 +240,7 @@ test "--tenants-at matches the model's picture" (seed: u64) with scenarios {
   minute = Int(seed % u64(minutes + 1))
   picture = world.after(minute)
   var expected = ""
-  for machine in 0..3 {
+  for machine in 0..machines {
     expected.add("m{machine}: {usage(picture.used(machine), picture.limits[machine])}\n")
     rows = picture.pods
       .filter(pod => pod.machine == machine)
