@@ -1,16 +1,7 @@
-// Checks the rules on random logs, against a slow model that keeps a full picture of the cluster
-// after every event. The model calls none of the program's code.
-import random
-import time
-import ./cascades
+// A slow model of the rules, which keeps a full picture of the cluster after every event. It calls
+// none of the program's code.
 import ./model/pictures { Picture, Pod, is_opening, pictures_of }
-import ./model/timeline {
-  Action, Event, Fate, Placement, Timeline, fate_of, minutes, placement_of, services,
-}
-import ./offenders
-import ./origins
-import ./random/generator { name_predecessors, random_log }
-import ./report
+import ./model/timeline { Fate, Timeline, fate_of, minutes, placement_of, services }
 
 // `overload` is the position of the first picture in which the machine was over its limit.
 pub data Blame { pod: Pod, bytes: Int, is_arrival: Bool, overload: Int }
@@ -35,21 +26,8 @@ pub data Ouster {
 
 pub data World { log: Timeline, pictures: List<Picture>, evictions: List<Ouster> }
 
-fn Ouster.blame(self) -> Blame? {
+pub fn Ouster.blame(self) -> Blame? {
   if @why is :blamed(blame) { blame } else { none }
-}
-
-fn Ouster.text(self) -> Text {
-  why: Text = match @why {
-    :blamed(blame) =>
-      "{if blame.is_arrival { "arrival" } else { "growth" }} {blame.pod.name} {blame.bytes}"
-    :limit(from) => "limit {from}"
-    :shared(arrived, grown, cut_from, is_from_start) =>
-      "shared {arrived} {grown} {cut_from else -1}{if is_from_start { " from start" } else { "" }}"
-    :unknown => "unknown"
-  }
-
-  "{@victim.name}: {why}"
 }
 
 // Returns the picture after all of that minute's events.
@@ -61,8 +39,6 @@ pub fn World.new(log: Timeline) -> World {
   pictures = pictures_of(log)
   World { log, pictures, evictions: evictions_of(log, pictures) }
 }
-
-pub fn random_world(seed: u64) -> World { World(random_log(seed)) }
 
 // Judges each eviction from the pictures before it.
 fn evictions_of(log: Timeline, pictures: [Picture]) -> List<Ouster> {
@@ -113,7 +89,7 @@ fn just_ended_overload(
 }
 
 // Returns the position of the last picture in which the machine was within its limit.
-fn last_fit_of(pictures: [Picture], machine: Int) -> Int {
+pub fn last_fit_of(pictures: [Picture], machine: Int) -> Int {
   for index, picture in reverse pictures {
     if picture.excess(machine) <= 0 and not is_mid_scrape(pictures, index, machine) { return index }
   }
@@ -186,37 +162,6 @@ fn growth(pictures: [Picture], pod: Pod, start: Int) -> Int {
   pod.memory - lowest
 }
 
-test "the evictions and their causes match the model's" (seed: u64) {
-  world = random_world(seed)
-  found = world.log.replay()
-  expect world.evictions.map(ouster => ouster.text()) == found.evictions.map(eviction => {
-    why: Text = match eviction.cause {
-      :arrival(culprit) => "arrival {found.container(culprit.id).name} {culprit.bytes}"
-      :growth(culprit) => "growth {found.container(culprit.id).name} {culprit.bytes}"
-      :limit_cut(from) => "limit {from}"
-      :shared(arrived, grown, cut_from, is_from_start) => "shared {arrived} {grown} {cut_from else -1}{if is_from_start { " from start" } else { "" }}"
-      :unknown => "unknown"
-    }
-
-    "{found.container(eviction.victim).name}: {why}"
-  })
-}
-
-test "time below strength matches a count of the minutes" (seed: u64) {
-  world = random_world(seed)
-  found = world.log.replay()
-  for service in 0..services {
-    var short_minutes = 0
-    for minute in 0..minutes {
-      if world.after(minute).is_short(service) { short_minutes += 1 }
-    }
-
-    spells = found.services[service].shortages.spells(found.end)
-    expect spells.sum(spell => spell.length().micros())
-      == (world.log.minute_length * short_minutes).micros()
-  }
-}
-
 pub data Takeover { dead: Text, taker: Text }
 
 // A cover is a spare that took a place without counting as a replacement.
@@ -227,7 +172,7 @@ pub data Takeovers {
 }
 
 // Returns each container of the service whose name counts, with the placement that named it.
-fn names_that_count(log: Timeline, service: Int) -> Map<Text, Text> {
+pub fn names_that_count(log: Timeline, service: Int) -> Map<Text, Text> {
   var namers = Map<Text, Text>()
   for index, event in log.events {
     :place(namer) = event.action else continue
@@ -245,7 +190,7 @@ fn names_that_count(log: Timeline, service: Int) -> Map<Text, Text> {
 }
 
 // Whether the log has the container evicted, upgraded or crashed.
-fn is_lost(log: Timeline, name: Str) -> Bool {
+pub fn is_lost(log: Timeline, name: Str) -> Bool {
   fate_of(log.events, name) is some(fate) and fate != :scale_down
 }
 
@@ -308,203 +253,6 @@ fn is_timely(world: World, spare: Pod, now: Picture, fate: Fate) -> Bool {
   fate != :scale_down and (fate is :upgrade or lead == 0s or is_early_replacement)
 }
 
-test "the replacements match the model's" (seed: u64) {
-  world = random_world(seed)
-  for index, service in world.log.replay().services {
-    found = service.containers.filter_map(container => {
-      Takeover { dead: container.name, taker: service.containers[try container.successor].name }
-    })
-
-    expect Set.of(found) == takeovers(world, index).joins
-  }
-}
-
-test "a predecessor is dead, wasn't scaled down, and is replaced once" (seed: u64) {
-  world = random_world(seed)
-  for number, service in world.log.replay().services {
-    namers = names_that_count(world.log, number)
-    var replaced = Set<Int>()
-    for container in service.containers {
-      index = container.predecessor else continue
-      predecessor = service.containers[index]
-      expect replaced.add(index)
-      expect predecessor.name.starts_with(service.name) and container.name.starts_with(service.name)
-      death = predecessor.death else panic("{predecessor.name} is still running")
-      expect death.reason != :scale_down
-      if namers.get(predecessor.name) == container.name { continue }
-
-      // A guess can't start long before the death.
-      may_be_early = death.reason == :evicted and container.machine != predecessor.machine
-      grace = if may_be_early { 60s } else { 0s }
-      expect death.reason == :upgrade or death.at - grace <= container.placed_at
-    }
-  }
-}
-
-// This reads only the log's own lines, so it holds whatever the rules for guessing are.
-test "a name that counts is believed, and no guess contradicts it" (seed: u64) {
-  world = random_world(seed)
-  for number, service in world.log.replay().services {
-    namers = names_that_count(world.log, number)
-    for container in service.containers {
-      if namers.get(container.name) is some(namer) {
-        expect container.successor.map(index => copy service.containers[index].name)
-          == if is_lost(world.log, container.name) { namer } else { none }
-      }
-
-      for named, namer in namers {
-        if namer != container.name { continue }
-        expect container.predecessor.map(index => copy service.containers[index].name)
-          == if is_lost(world.log, named) { named } else { none }
-      }
-    }
-  }
-}
-
-// This compares two replays, so it holds whatever the model's rules are.
-test "naming predecessors changes no eviction, no blame and no time below strength" (seed: u64) {
-  log = random_log(seed).without_names()
-  var with_names = copy log, rng = random.new(seed)
-  name_predecessors(edit with_names, edit rng)
-  plain = log.replay()
-  named = with_names.replay()
-  expect named.evictions == plain.evictions
-  expect named.services.map(service => service.shortages.spells(named.end))
-    == plain.services.map(service => service.shortages.spells(plain.end))
-}
-
-fn predecessors(log: Timeline) -> List<List<Size?>> {
-  log.replay().services.map(service => service.containers.map(container => container.predecessor))
-}
-
-// The model never uses a name twice. So this gives each container the first short name that's free,
-// whatever its service, and compares that log with one that spells out whom each `replaces` means.
-test "a name that's used again means the last container that had it" (seed: u64) {
-  world = random_world(seed)
-  var reused = Timeline { ..world.log, writes_null: true }
-  var spelled_out = copy reused
-  var holders = Map<Text, Text>(), short_names = Map<Text, Text>()
-  for index, event in world.log.events {
-    match event.action {
-      :limit(_, _) | :scale(_, _) => {}
-      :sample(name, memory) => reused.events[index].action = :sample(short_names[name], memory)
-      :kill(name, fate) => reused.events[index].action = :kill(short_names[name], fate)
-      :place(placed) => {
-        is_taken = List.filled_by(
-          20,
-          n => world.pictures[index].pods.any(pod => holders.get("c{n}") == pod.name),
-        )
-        name = "c{is_taken.find(false) else panic("at most 11 containers run at once")}"
-        replaces = placed.replaces.map(other => copy (short_names.get(other) else "nobody"))
-        meant = replaces.map(short_name => holders.get(short_name)) else none
-        reused.events[index].action = :place(Placement { ..placed, name, replaces })
-        spelled_out.events[index].action = :place(Placement { ..placed, replaces: meant })
-        holders[name] = placed.name
-        short_names[placed.name] = name
-      }
-    }
-  }
-
-  expect predecessors(reused) == predecessors(spelled_out)
-}
-
-test "each eviction is reported once, after the one whose replacement caused it" (seed: u64) {
-  found = random_log(seed).replay()
-  text = report.overview(found)
-  expect text.count(" evicted from ") == found.evictions.size
-  for eviction in found.evictions {
-    name = found.container(eviction.victim).name
-    expect text.count("Z  {name} (") == 1
-  }
-
-  for group in cascades.group_evictions(found) {
-    for position, step in group.steps {
-      parent = step.parent else continue
-      culprit = step.eviction.cause.culprit() else panic("a linked step has a culprit")
-      victim = group.steps[parent].eviction.victim
-      expect parent < position and victim.service == culprit.id.service
-      expect found.container(victim).successor == culprit.id.index
-    }
-  }
-}
-
-// This reads the log's own lines, so it holds whatever the model's rules for blame are.
-test "a container is only said to have arrived with the memory of its placement" (seed: u64) {
-  world = random_world(seed)
-  for line in report.overview(world.log.replay()).lines() {
-    ["cause:", name, _, "arrived", "with", bytes, ..] = line.words().list() else continue
-    placement = placement_of(world.log.events, name) else panic("{name} was placed")
-    expect "{placement.memory}" == bytes
-  }
-}
-
-// This too reads only the log's own lines.
-test "a container that was running when the log began is never said to have arrived" (seed: u64) {
-  world = random_world(seed)
-  text = report.overview(world.log.replay())
-  opened = world.log.events.first_where(event => event.action is :place(_))?.minute
-  for event in world.log.events.filter(event => event.minute == opened) {
-    :place(pod) = event.action else continue
-    expect not text.contains("cause: {pod.name} (s{pod.service}) arrived")
-  }
-}
-
-// Returns the limits that the victim's machine had, from when it last fitted until it was judged.
-fn World.limits_before(self, ouster: Ouster) -> List<Int> {
-  pictures = @pictures[..ouster.judged + 1]
-  machine = ouster.victim.machine
-  pictures[last_fit_of(pictures, machine)..].map(picture => picture.limits[machine])
-}
-
-test "an eviction that's blamed on no container names any limit that was taken away" (seed: u64) {
-  world = random_world(seed)
-  lines = report.overview(world.log.replay()).lines()
-  for ouster in world.evictions {
-    if ouster.blame() is not none { continue }
-    heading = lines.find_where(line => line.contains("Z  {ouster.victim.name} ("))
-      else panic("every eviction is reported")
-    limits = world.limits_before(ouster)
-    highest = limits.max() else panic("a machine has a limit")
-    if highest > limits[limits.size - 1] {
-      expect lines[heading + 1].ends_with("limit was lowered from {highest} B")
-    } else {
-      expect not lines[heading + 1].contains("lowered")
-    }
-  }
-}
-
-// This compares two replays, so it holds whatever the rules for blame are.
-test "an eviction just after an overload has the cause that one just before its end would" (
-  seed: u64,
-) {
-  world = random_world(seed)
-  found = world.log.replay()
-  for index, ouster in world.evictions {
-    if ouster.minutes_since_over is none { continue }
-    end = world.log.events[ouster.judged + 1].minute
-    kill = Event { minute: end, action: :kill(ouster.victim.name, :evicted) }
-    events = world.log.events[..ouster.judged + 1] + [kill]
-    sooner = Timeline { ..world.log, events }.replay().evictions
-    expect sooner.last() is some(last) and last.used > last.limit
-    expect found.evictions[index].cause == sooner.last()?.cause
-  }
-}
-
-fn sampled_name(event: Event) -> Text? {
-  if event.action is :sample(name, _) { name } else { none }
-}
-
-test "samples that were taken together give one report, in any order" (seed: u64) {
-  log = random_log(seed)
-  var reordered = Timeline { ..log, events: [] }
-  for run in log.events.chunks_by(event => (event.minute, event.action is :sample(_, _))) {
-    // The sort is stable, so other events keep their order, and so do one container's samples.
-    reordered.events.append(run.sorted_by(event => sampled_name(event) else ""))
-  }
-
-  expect report.overview(reordered.replay()) == report.overview(log.replay())
-}
-
 // Returns, for each eviction, the position of the earlier one that led to it.
 fn World.parents(self) -> List<Int?> {
   replacements = List.filled_by(services, service => takeovers(self, service).joins)
@@ -554,16 +302,6 @@ pub fn World.groups(self) -> List<List<Link>> {
   }))
 }
 
-test "the groups of evictions, and every link in them, match the model's" (seed: u64) {
-  world = random_world(seed)
-  found = world.log.replay()
-  expected = world.groups()
-    .map(group => group.map(link => "{link.ouster.victim.name}<{link.parent else -1}"))
-  expect expected == cascades.group_evictions(found).map(group => {
-    group.steps.map(step => "{found.container(step.eviction.victim).name}<{step.parent else -1}")
-  })
-}
-
 pub data Record {
   service: Int,
   overloads: Int,
@@ -592,18 +330,6 @@ pub fn World.offenders(self) -> List<Record> {
     .sorted_by(record => (-record.overloads, -record.by_arrival - record.by_growth))
 }
 
-test "the repeat offenders and their order match the model's" (seed: u64) {
-  world = random_world(seed)
-  found = offenders.repeat_offenders(world.log.replay())
-  expect world.offenders() == found.map(offender => Record {
-    service: offender.service[1..].to_int() else panic("a service's name ends in its number"),
-    overloads: offender.overloads.size,
-    by_arrival: offender.evicted_by_arrival,
-    by_growth: offender.evicted_by_growth,
-    machines: offender.machines(),
-  })
-}
-
 fn World.blamed_origin(self, blame: Blame) -> Text {
   pod = blame.pod
   age = @pictures[blame.overload].minute - @pictures[pod.born].minute
@@ -620,7 +346,7 @@ fn World.blamed_origin(self, blame: Blame) -> Text {
 }
 
 // Returns each eviction's origin, and whether it's a knock-on.
-fn World.origins(self) -> List<(Text, Bool)> {
+pub fn World.origins(self) -> List<(Text, Bool)> {
   parents = @parents()
   List.filled_by(@evictions.size, index => {
     var root = index
@@ -670,95 +396,4 @@ pub fn World.losses(self) -> List<Loss> {
   }
 
   losses
-}
-
-// This reads only the two outputs, so it holds whatever the rules for origins are.
-test "the origins' rows add up to the report's evictions and time below strength" (seed: u64) {
-  found = random_log(seed).replay()
-  overview = report.overview(found)
-  strengths = overview.cut_text("TIME BELOW STRENGTH\n").1 else panic("the report has that section")
-  var evictions = 0, below = 0s
-  for row in strengths.lines()[1..=services] {
-    [name, total, ..] = row.words().list() else panic("a service has a total")
-    own = (overview.count("({name}) evicted from"), duration(total))
-    expect sum_of_rows(report.origins(found, found.find_service(name))) == own
-    evictions += own.0
-    below += own.1
-  }
-
-  expect sum_of_rows(report.origins(found, none)) == (evictions, below)
-}
-
-fn duration(text: Str) -> Duration { time.parse_duration(text) else panic("{text} is a duration") }
-
-// Adds up the evictions and the time in a table of origins, and checks its last row against them.
-fn sum_of_rows(text: Str) -> (Int, Duration) {
-  var sum = (0, 0s)
-  for line in text.lines()[1..] {
-    cells = line.split_text("  ").map(cell => cell.trim()).filter(cell => not cell.is_empty())
-    amounts = (cells[1].to_int() else panic("{cells[1]} is a count"), duration(cells[3]))
-    if cells[0] == "total" {
-      expect amounts == sum
-    } else {
-      sum = (sum.0 + amounts.0, sum.1 + amounts.1)
-    }
-  }
-
-  sum
-}
-
-test "each eviction's origin matches the model's" (seed: u64) {
-  world = random_world(seed)
-  found = origins.trace_evictions(world.log.replay())
-  expect world.origins() == found.map(traced => (traced.origin.wording(), traced.is_knock_on))
-}
-
-test "the random logs have every kind of origin" {
-  found = List.filled_by(60, seed => random_world(u64(seed)).origins()).flat_map(list => list)
-  kinds = ["upgrades", "crashes", "early", "scaling", "growth", "lowered", "crowding", "unknown"]
-  expect kinds.all(kind => found.count(((origin, _)) => origin.starts_with(kind)) >= 5)
-}
-
-test "the random logs have every kind of cause, and cascades" {
-  var causes = "", cascade_count = 0
-  for seed in 0..20 {
-    world = random_world(u64(seed))
-    causes.add(world.evictions.map(ouster => ouster.text()).join(" "))
-    cascade_count += cascades.group_evictions(world.log.replay()).count(group => group.is_cascade())
-  }
-
-  kinds = ["arrival", "growth", "limit", "shared", "from start", "unknown"]
-  expect kinds.all(kind => causes.count(kind) >= 5)
-  expect cascade_count >= 20
-}
-
-test "the random logs have arrivals that are blamed though they fitted" {
-  worlds = List.filled_by(200, seed => random_world(u64(seed)))
-  blames = worlds.flat_map(world => world.evictions.filter_map(ouster => ouster.blame()))
-  expect blames.count(blame => blame.is_arrival and blame.pod.born < blame.overload) >= 20
-}
-
-test "the random logs have evictions after overloads that were ended in every way" {
-  endings = List.filled_by(60, seed => random_world(u64(seed))).flat_map(world => {
-    world.evictions
-      .filter(ouster => ouster.minutes_since_over is not none)
-      .map(ouster => world.log.events[ouster.judged + 1].action)
-  })
-
-  expect endings.count(action => action is :limit(_, _)) >= 5
-  expect endings.count(action => action is :sample(_, _)) >= 5
-  expect endings.count(action => action is :kill(_, :evicted)) >= 5
-  expect endings.count(action => action is :kill(_, :crash)) >= 5
-}
-
-test "the random logs have early replacements and covers" {
-  reports = List.filled_by(60, seed => report.overview(random_log(u64(seed)).replay())).join("")
-  kinds = ["placed 20s earlier", "placed 1m0s earlier", "covered by"]
-  expect kinds.all(kind => reports.count(kind) >= 5)
-}
-
-test "the random logs have names that change the joins, and logs with no names" {
-  drawn = List.filled_by(40, seed => random_log(u64(seed)))
-  expect drawn.count(log => predecessors(log) != predecessors(log.without_names())) >= 10
-  expect drawn.count(log => log == log.without_names()) >= 10
 }

@@ -5,9 +5,10 @@ import unicode
 import server/scenarios { CommandResult, run_command }
 import ./command { expect_result, with_tool }
 import ./logs
-import ./model { Blame, Link, Loss, Ouster, World, random_world }
+import ./model { Blame, Link, Loss, Ouster, World }
 import ./model/pictures { Pod }
 import ./model/timeline { Fate, Timeline, machines, minutes, services }
+import ./random/generator { random_world }
 
 // Runs the tool on the log, with the instants shuffled and each one's settings put last.
 fn expect_output(world: World, options: Str, expected: Str) {

@@ -75,6 +75,11 @@ fn Timeline.words(self, action: Action) -> Text {
 // Returns what the real program makes of the log. Only tests call this, and never the model.
 pub fn Timeline.replay(self) -> Cluster { logs.replay(@script(), @minute_length * @window) }
 
+// Returns the predecessor that the real program gives each container, service by service.
+pub fn Timeline.replayed_joins(self) -> List<List<Size?>> {
+  @replay().services.map(service => service.containers.map(container => container.predecessor))
+}
+
 pub fn Timeline.without_names(self) -> Timeline {
   var plain = copy self
   for edit event in plain.events {

@@ -1,5 +1,6 @@
 // Draws small, busy logs that never contradict themselves, or use a name twice.
 import random
+import ../model { World }
 import ../model/pictures { Picture }
 import ../model/timeline { Action, Event, Fate, Placement, Timeline, machines, minutes, services }
 
@@ -44,6 +45,9 @@ pub fn random_log(seed: u64) -> Timeline {
   if rng.below(2) == 0 { name_predecessors(edit draft.log, edit rng) }
   draft.log
 }
+
+// A random log, with what the model makes of it.
+pub fn random_world(seed: u64) -> World { World(random_log(seed)) }
 
 fn Draft.add(edit self, action: Action) {
   event = Event { minute: @minute, action }

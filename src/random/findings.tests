@@ -1,0 +1,90 @@
+// Compares what each part of the program finds in a random log with what the model finds.
+import ../cascades
+import ../model { Ouster, Record, Takeover, takeovers }
+import ../model/timeline { minutes, services }
+import ../offenders
+import ../origins
+import ./generator { random_world }
+
+fn cause_text(ouster: Ouster) -> Text {
+  why: Text = match ouster.why {
+    :blamed(blame) =>
+      "{if blame.is_arrival { "arrival" } else { "growth" }} {blame.pod.name} {blame.bytes}"
+    :limit(from) => "limit {from}"
+    :shared(arrived, grown, cut_from, is_from_start) =>
+      "shared {arrived} {grown} {cut_from else -1}{if is_from_start { " from start" } else { "" }}"
+    :unknown => "unknown"
+  }
+
+  "{ouster.victim.name}: {why}"
+}
+
+test "the evictions and their causes match the model's" (seed: u64) {
+  world = random_world(seed)
+  found = world.log.replay()
+  expect world.evictions.map(ouster => cause_text(ouster)) == found.evictions.map(eviction => {
+    why: Text = match eviction.cause {
+      :arrival(culprit) => "arrival {found.container(culprit.id).name} {culprit.bytes}"
+      :growth(culprit) => "growth {found.container(culprit.id).name} {culprit.bytes}"
+      :limit_cut(from) => "limit {from}"
+      :shared(arrived, grown, cut_from, is_from_start) => "shared {arrived} {grown} {cut_from else -1}{if is_from_start { " from start" } else { "" }}"
+      :unknown => "unknown"
+    }
+
+    "{found.container(eviction.victim).name}: {why}"
+  })
+}
+
+test "the replacements match the model's" (seed: u64) {
+  world = random_world(seed)
+  for index, service in world.log.replay().services {
+    found = service.containers.filter_map(container => {
+      Takeover { dead: container.name, taker: service.containers[try container.successor].name }
+    })
+
+    expect Set.of(found) == takeovers(world, index).joins
+  }
+}
+
+test "the groups of evictions, and every link in them, match the model's" (seed: u64) {
+  world = random_world(seed)
+  found = world.log.replay()
+  expected = world.groups()
+    .map(group => group.map(link => "{link.ouster.victim.name}<{link.parent else -1}"))
+  expect expected == cascades.group_evictions(found).map(group => {
+    group.steps.map(step => "{found.container(step.eviction.victim).name}<{step.parent else -1}")
+  })
+}
+
+test "the repeat offenders and their order match the model's" (seed: u64) {
+  world = random_world(seed)
+  found = offenders.repeat_offenders(world.log.replay())
+  expect world.offenders() == found.map(offender => Record {
+    service: offender.service[1..].to_int() else panic("a service's name ends in its number"),
+    overloads: offender.overloads.size,
+    by_arrival: offender.evicted_by_arrival,
+    by_growth: offender.evicted_by_growth,
+    machines: offender.machines(),
+  })
+}
+
+test "time below strength matches a count of the minutes" (seed: u64) {
+  world = random_world(seed)
+  found = world.log.replay()
+  for service in 0..services {
+    var short_minutes = 0
+    for minute in 0..minutes {
+      if world.after(minute).is_short(service) { short_minutes += 1 }
+    }
+
+    spells = found.services[service].shortages.spells(found.end)
+    expect spells.sum(spell => spell.length().micros())
+      == (world.log.minute_length * short_minutes).micros()
+  }
+}
+
+test "each eviction's origin matches the model's" (seed: u64) {
+  world = random_world(seed)
+  found = origins.trace_evictions(world.log.replay())
+  expect world.origins() == found.map(traced => (traced.origin.wording(), traced.is_knock_on))
+}
