@@ -5,7 +5,11 @@ import unicode
 import server/scenarios { CommandResult, run_command }
 import ./command { expect_result, with_tool }
 import ./logs
-import ./model { Blame, Link, Loss, Ouster, World }
+import ./model/causes { Blame, Ouster }
+import ./model/groups { Link, groups_of, offenders_of }
+import ./model/losses { Loss, losses_of }
+import ./model/takeovers { takeovers_of }
+import ./model/world { World }
 import ./model/pictures { Pod }
 import ./model/timeline { Fate, Timeline, machines, minutes, services }
 import ./random/generator { random_world }
@@ -67,7 +71,7 @@ fn lives_of(world: World) -> List<Life> {
   }
 
   for service in 0..services {
-    for join in model.takeovers(world, service).joins {
+    for join in takeovers_of(world, service).joins {
       before = position_of(lives, join.dead)
       after = position_of(lives, join.taker)
       lives[before].successor = after
@@ -118,7 +122,7 @@ fn outcome(world: World, lives: [Life], ouster: Ouster) -> Text {
     return "{replaced} after {span(world, delay)}"
   }
 
-  covers = model.takeovers(world, ouster.victim.service).covers.keys()
+  covers = takeovers_of(world, ouster.victim.service).covers.keys()
   cover = covers.first_where(pair => pair.dead == ouster.victim.name) else return "not replaced"
   spare = lives[position_of(lives, cover.taker)].pod
   "covered by {spare.name} on m{spare.machine}, which was already running"
@@ -148,7 +152,7 @@ fn is_cascade(group: [Link]) -> Bool { group.any(link => link.parent is not none
 
 fn cascades_text(world: World, lives: [Life]) -> Text {
   var parts = List<Text>()
-  for group in world.groups().filter(group => is_cascade(group)).sorted_by(group => -group.size) {
+  for group in groups_of(world).filter(group => is_cascade(group)).sorted_by(group => -group.size) {
     hosts = Set.of(group.map(link => link.ouster.victim.machine)).size
     length = group[group.size - 1].ouster.minute - group[0].ouster.minute
     var out = "Cascade {parts.size + 1}: {group.size} evictions"
@@ -165,7 +169,7 @@ fn cascades_text(world: World, lives: [Life]) -> Text {
 }
 
 fn others_text(world: World, lives: [Life]) -> Text {
-  links = world.groups().filter(group => not is_cascade(group)).flat_map(group => group)
+  links = groups_of(world).filter(group => not is_cascade(group)).flat_map(group => group)
   links
     .sorted_by(link => link.ouster.minute)
     .map(link => step_text(world, lives, "  - ", link))
@@ -176,7 +180,7 @@ fn offenders_text(world: World) -> Text {
   var rows: List<List<Text>> = [
     ["", "service", "overloads", "evictions", "by arrival", "by growth", "machines"],
   ]
-  for record in world.offenders() {
+  for record in offenders_of(world) {
     counts = [
       record.overloads,
       record.by_arrival + record.by_growth,
@@ -320,13 +324,13 @@ fn origins_text(world: World, losses: [Loss]) -> Text {
 
 test "--origins matches the model's" (seed: u64) with scenarios {
   world = random_world(seed)
-  expect_output(world, "--origins", origins_text(world, world.losses()))
+  expect_output(world, "--origins", origins_text(world, losses_of(world)))
 }
 
 test "--origins for one service matches the model's" (seed: u64) with scenarios {
   world = random_world(seed)
   service = Int(seed % u64(services))
-  own = world.losses().filter(loss => loss.service == service)
+  own = losses_of(world).filter(loss => loss.service == service)
   expect_output(world, "--origins --service s{service}", origins_text(world, own))
 }
 

@@ -1,6 +1,9 @@
 // Compares what each part of the program finds in a random log with what the model finds.
 import ../cascades
-import ../model { Ouster, Record, Takeover, takeovers }
+import ../model/causes { Ouster }
+import ../model/groups { Record, groups_of, offenders_of }
+import ../model/losses { origins_of }
+import ../model/takeovers { Takeover, takeovers_of }
 import ../model/timeline { minutes, services }
 import ../offenders
 import ../origins
@@ -42,14 +45,14 @@ test "the replacements match the model's" (seed: u64) {
       Takeover { dead: container.name, taker: service.containers[try container.successor].name }
     })
 
-    expect Set.of(found) == takeovers(world, index).joins
+    expect Set.of(found) == takeovers_of(world, index).joins
   }
 }
 
 test "the groups of evictions, and every link in them, match the model's" (seed: u64) {
   world = random_world(seed)
   found = world.log.replay()
-  expected = world.groups()
+  expected = groups_of(world)
     .map(group => group.map(link => "{link.ouster.victim.name}<{link.parent else -1}"))
   expect expected == cascades.group_evictions(found).map(group => {
     group.steps.map(step => "{found.container(step.eviction.victim).name}<{step.parent else -1}")
@@ -59,7 +62,7 @@ test "the groups of evictions, and every link in them, match the model's" (seed:
 test "the repeat offenders and their order match the model's" (seed: u64) {
   world = random_world(seed)
   found = offenders.repeat_offenders(world.log.replay())
-  expect world.offenders() == found.map(offender => Record {
+  expect offenders_of(world) == found.map(offender => Record {
     service: offender.service[1..].to_int() else panic("a service's name ends in its number"),
     overloads: offender.overloads.size,
     by_arrival: offender.evicted_by_arrival,
@@ -86,5 +89,5 @@ test "time below strength matches a count of the minutes" (seed: u64) {
 test "each eviction's origin matches the model's" (seed: u64) {
   world = random_world(seed)
   found = origins.trace_evictions(world.log.replay())
-  expect world.origins() == found.map(traced => (traced.origin.wording(), traced.is_knock_on))
+  expect origins_of(world) == found.map(traced => (traced.origin.wording(), traced.is_knock_on))
 }

@@ -1,6 +1,6 @@
 // Draws small, busy logs that never contradict themselves, or use a name twice.
 import random
-import ../model { World }
+import ../model/world { World }
 import ../model/pictures { Picture }
 import ../model/timeline { Action, Event, Fate, Placement, Timeline, machines, minutes, services }
 

@@ -3,7 +3,9 @@
 import random
 import time
 import ../cascades
-import ../model { Ouster, World, is_lost, last_fit_of, names_that_count }
+import ../model/causes { Ouster, last_fit_of }
+import ../model/takeovers { is_lost, names_that_count }
+import ../model/world { World }
 import ../model/timeline { Event, Placement, Timeline, placement_of, services }
 import ../report
 import ./generator { name_predecessors, random_log, random_world }

@@ -1,5 +1,6 @@
 // Checks that the random logs reach every kind of case, so that the tests on them mean something.
 import ../cascades
+import ../model/losses { origins_of }
 import ../report
 import ./generator { random_log, random_world }
 
@@ -49,7 +50,7 @@ test "the random logs have names that change the joins, and logs with no names" 
 }
 
 test "the random logs have every kind of origin" {
-  found = List.filled_by(60, seed => random_world(u64(seed)).origins()).flat_map(list => list)
+  found = List.filled_by(60, seed => origins_of(random_world(u64(seed)))).flat_map(list => list)
   kinds = ["upgrades", "crashes", "early", "scaling", "growth", "lowered", "crowding", "unknown"]
   expect kinds.all(kind => found.count(((origin, _)) => origin.starts_with(kind)) >= 5)
 }
