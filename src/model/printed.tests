@@ -1,37 +1,20 @@
-// Compares all that the real main prints for a random log with what the model would print.
-import random
+// All that the command should print for a log, according to the model.
 import time
 import unicode
-import server/scenarios { CommandResult, run_command }
-import ./command { expect_result, with_tool }
-import ./logs
-import ./model/causes { Blame, Ouster }
-import ./model/groups { Link, groups_of, offenders_of }
-import ./model/losses { Loss, losses_of }
-import ./model/takeovers { takeovers_of }
-import ./model/world { World }
-import ./model/pictures { Pod }
-import ./model/timeline { Fate, Timeline, machines, minutes, services }
-import ./random/generator { random_world }
+import ../logs
+import ./causes { Blame, Ouster }
+import ./groups { Link, groups_of, offenders_of }
+import ./losses { Loss }
+import ./pictures { Pod }
+import ./takeovers { takeovers_of }
+import ./timeline { Fate, machines, minutes, services }
+import ./world { World }
 
-// Runs the tool on the log, with the instants shuffled and each one's settings put last.
-fn expect_output(world: World, options: Str, expected: Str) {
-  var rng = random.new(u64(world.log.events.size))
-  ranks = List.filled_by(minutes + 1, _ => rng.below(1000))
-  events = world.log.events.sorted_by(
-    event => (ranks[event.minute], event.action is :limit(_, _) | :scale(_, _))
-  )
-  arguments = "--window {span(world, world.log.window)} {options}".trim()
-  expect_result(arguments, Timeline { ..world.log, events }.script(), CommandResult {
-    stdout: expected,
-  })
-}
-
-fn instant(world: World, minute: Int) -> Text {
+pub fn instant(world: World, minute: Int) -> Text {
   time.Timestamp.of(logs.minute(0) + world.log.minute_length * minute).text()
 }
 
-fn span(world: World, length: Int) -> Text {
+pub fn span(world: World, length: Int) -> Text {
   time.format_duration(world.log.minute_length * length)
 }
 
@@ -229,24 +212,20 @@ fn or_none(text: Str) -> Text {
   if text.is_empty() { "None.\n" } else { text }
 }
 
-test "the report matches the model's" (seed: u64) with scenarios {
-  world = random_world(seed)
+pub fn report_text(world: World) -> Text {
   lives = lives_of(world)
-  expected = summary(lives)
+  summary(lives)
     + "\nCASCADES\n{or_none(cascades_text(world, lives))}"
     + "\nREPEAT OFFENDERS\n{or_none(offenders_text(world))}"
     + "\nTIME BELOW STRENGTH\n{strength_text(world)}"
     + "\nOTHER EVICTIONS\n{or_none(others_text(world, lives))}"
-  expect_output(world, "", expected)
 }
 
-test "--tenants-at matches the model's picture" (seed: u64) with scenarios {
-  world = random_world(seed)
-  minute = Int(seed % u64(minutes + 1))
+pub fn tenants_text(world: World, minute: Int) -> Text {
   picture = world.after(minute)
-  var expected = ""
+  var out = ""
   for machine in 0..machines {
-    expected.add("m{machine}: {usage(picture.used(machine), picture.limits[machine])}\n")
+    out.add("m{machine}: {usage(picture.used(machine), picture.limits[machine])}\n")
     rows = picture.pods
       .filter(pod => pod.machine == machine)
       .sorted_by(pod => (-pod.memory, pod.name[..]))
@@ -255,17 +234,15 @@ test "--tenants-at matches the model's picture" (seed: u64) with scenarios {
         row
       })
 
-    expected.add(unicode.format_table(rows, [:left, :left, :left, :right]))
+    out.add(unicode.format_table(rows, [:left, :left, :left, :right]))
   }
 
-  expect_output(world, "--tenants-at {instant(world, minute)}", expected)
+  out
 }
 
-test "--follow matches the model's chain" (seed: u64) with scenarios {
-  world = random_world(seed)
+pub fn follow_text(world: World, name: Str) -> Text {
   lives = lives_of(world)
-  chosen = Int(seed % u64(lives.size))
-  var chain: List<Int> = [chosen]
+  var chain: List<Int> = [position_of(lives, name)]
   while lives[chain[0]].predecessor is some(before) { chain.insert(0, before) }
   while lives[chain[chain.size - 1]].successor is some(after) { chain.push(after) }
 
@@ -281,7 +258,7 @@ test "--follow matches the model's chain" (seed: u64) with scenarios {
     ])
   }
 
-  expect_output(world, "--follow {lives[chosen].pod.name}", unicode.format_table(rows, []))
+  unicode.format_table(rows, [])
 }
 
 fn minutes_lost(losses: [Loss]) -> Int { losses.count(loss => not loss.is_eviction) }
@@ -295,7 +272,7 @@ fn amounts(world: World, title: Str, losses: [Loss]) -> List<Text> {
   ]
 }
 
-fn origins_text(world: World, losses: [Loss]) -> Text {
+pub fn origins_text(world: World, losses: [Loss]) -> Text {
   if losses.is_empty() { return "None.\n" }
 
   var rows: List<List<Text>> = [
@@ -320,47 +297,4 @@ fn origins_text(world: World, losses: [Loss]) -> Text {
 
   rows.push(amounts(world, "total", losses))
   unicode.format_table(rows, [:left, :right, :right, :right])
-}
-
-test "--origins matches the model's" (seed: u64) with scenarios {
-  world = random_world(seed)
-  expect_output(world, "--origins", origins_text(world, losses_of(world)))
-}
-
-test "--origins for one service matches the model's" (seed: u64) with scenarios {
-  world = random_world(seed)
-  service = Int(seed % u64(services))
-  own = losses_of(world).filter(loss => loss.service == service)
-  expect_output(world, "--origins --service s{service}", origins_text(world, own))
-}
-
-test "any placement or kill that's logged twice is refused at its second line" (seed: u64)
-    with scenarios {
-  var log = random_world(seed).log
-  candidates = log.events.filter(event => event.action is :place(_) | :kill(_, _))
-  repeated = candidates[Int(seed % u64(candidates.size))]
-  index = log.events.find(repeated) else panic("it came from the log")
-  log.events.insert(index, repeated)
-
-  problem: Text = match repeated.action {
-    :place(pod) => "{pod.name} is already running"
-    :kill(name, _) => "{name} isn't running"
-    else => panic("it's a placement or a kill")
-  }
-
-  stderr = "hog: -:{index + 2}: container {problem}\n"
-  expect_result("", log.script(), CommandResult { exit_code: 1, stderr })
-}
-
-test "a skipped sample ends a log just as an event that changes nothing does" (seed: u64)
-    with scenarios {
-  world = random_world(seed)
-  log = logs.json_lines(world.log.script())
-  end = world.log.minute_length * (minutes + 1)
-  skipped = logs.json_lines("{end} sample nobody 1")
-  unchanged = logs.json_lines("{end} scale s0 {world.after(minutes).wanted[0]}")
-  with_tool(() => {
-    result = run_command("", input: log + skipped)
-    expect result.exit_code == 0 and result.stdout == run_command("", input: log + unchanged).stdout
-  })
 }
