@@ -1,6 +1,8 @@
 // Compares what each part of the program finds in a random log with what the model finds.
+import ../blame { Cause }
 import ../cascades
-import ../model/causes { Ouster }
+import ../cluster { Cluster }
+import ../model/causes { Why }
 import ../model/groups { Record, groups_of, offenders_of }
 import ../model/losses { origins_of }
 import ../model/takeovers { Takeover, takeovers_of }
@@ -9,33 +11,36 @@ import ../offenders
 import ../origins
 import ./generator { random_world }
 
-fn cause_text(ouster: Ouster) -> Text {
-  why: Text = match ouster.why {
+// The model and the program have their own types for a cause, so both are put into the same words.
+fn modeled_cause(why: Why) -> Text {
+  match why {
     :blamed(blame) =>
       "{if blame.is_arrival { "arrival" } else { "growth" }} {blame.pod.name} {blame.bytes}"
     :limit(from) => "limit {from}"
     :shared(arrived, grown, cut_from, is_from_start) =>
-      "shared {arrived} {grown} {cut_from else -1}{if is_from_start { " from start" } else { "" }}"
+      "shared {arrived} {grown} {cut_from else -1} {is_from_start}"
     :unknown => "unknown"
   }
+}
 
-  "{ouster.victim.name}: {why}"
+fn found_cause(found: Cluster, cause: Cause) -> Text {
+  match cause {
+    :arrival(culprit) => "arrival {found.container(culprit.id).name} {culprit.bytes}"
+    :growth(culprit) => "growth {found.container(culprit.id).name} {culprit.bytes}"
+    :limit_cut(from) => "limit {from}"
+    :shared(arrived, grown, cut_from, is_from_start) =>
+      "shared {arrived} {grown} {cut_from else -1} {is_from_start}"
+    :unknown => "unknown"
+  }
 }
 
 test "the evictions and their causes match the model's" (seed: u64) {
   world = random_world(seed)
   found = world.log.replay()
-  expect world.evictions.map(ouster => cause_text(ouster)) == found.evictions.map(eviction => {
-    why: Text = match eviction.cause {
-      :arrival(culprit) => "arrival {found.container(culprit.id).name} {culprit.bytes}"
-      :growth(culprit) => "growth {found.container(culprit.id).name} {culprit.bytes}"
-      :limit_cut(from) => "limit {from}"
-      :shared(arrived, grown, cut_from, is_from_start) => "shared {arrived} {grown} {cut_from else -1}{if is_from_start { " from start" } else { "" }}"
-      :unknown => "unknown"
-    }
-
-    "{found.container(eviction.victim).name}: {why}"
-  })
+  expected = world.evictions.map(ouster => "{ouster.victim.name}: {modeled_cause(ouster.why)}")
+  expect expected == found.evictions.map(
+    eviction => "{found.container(eviction.victim).name}: {found_cause(found, eviction.cause)}"
+  )
 }
 
 test "the replacements match the model's" (seed: u64) {

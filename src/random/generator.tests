@@ -1,8 +1,8 @@
-// Draws small, busy logs that never contradict themselves, or use a name twice.
+// Draws small, busy logs that neither contradict themselves nor use a name twice.
 import random
-import ../model/world { World }
 import ../model/pictures { Picture }
 import ../model/timeline { Action, Event, Fate, Placement, Timeline, machines, minutes, services }
+import ../model/world { World }
 
 // The choices for how long one of the model's minutes lasts in the log.
 const minute_lengths = [20s, 1m, 10m]

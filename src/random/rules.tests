@@ -5,17 +5,17 @@ import time
 import ../cascades
 import ../model/causes { Ouster, last_fit_of }
 import ../model/takeovers { is_lost, names_that_count }
-import ../model/world { World }
 import ../model/timeline { Event, Placement, Timeline, placement_of, services }
+import ../model/world { World }
 import ../report
 import ./generator { name_predecessors, random_log, random_world }
 
 // Replacements.
 
 test "a predecessor is dead, wasn't scaled down, and is replaced once" (seed: u64) {
-  world = random_world(seed)
-  for number, service in world.log.replay().services {
-    namers = names_that_count(world.log, number)
+  log = random_log(seed)
+  for number, service in log.replay().services {
+    namers = names_that_count(log, number)
     var replaced = Set<Int>()
     for container in service.containers {
       index = container.predecessor else continue
@@ -34,21 +34,21 @@ test "a predecessor is dead, wasn't scaled down, and is replaced once" (seed: u6
   }
 }
 
-// This reads only the log's own lines, so it holds whatever the rules for guessing are.
+// This reads only the log's own events, so it holds whatever the rules for guessing are.
 test "a name that counts is believed, and no guess contradicts it" (seed: u64) {
-  world = random_world(seed)
-  for number, service in world.log.replay().services {
-    namers = names_that_count(world.log, number)
+  log = random_log(seed)
+  for number, service in log.replay().services {
+    namers = names_that_count(log, number)
     for container in service.containers {
       if namers.get(container.name) is some(namer) {
         expect container.successor.map(index => copy service.containers[index].name)
-          == if is_lost(world.log, container.name) { namer } else { none }
+          == if is_lost(log, container.name) { namer } else { none }
       }
 
       for named, namer in namers {
         if namer != container.name { continue }
         expect container.predecessor.map(index => copy service.containers[index].name)
-          == if is_lost(world.log, named) { named } else { none }
+          == if is_lost(log, named) { named } else { none }
       }
     }
   }
@@ -66,8 +66,9 @@ test "naming predecessors changes no eviction, no blame and no time below streng
     == plain.services.map(service => service.shortages.spells(plain.end))
 }
 
-// The model never uses a name twice. So this gives each container the first short name that's free,
-// whatever its service, and compares that log with one that spells out whom each `replaces` means.
+// Random logs never use a name twice. So this gives each container the first short name that's
+// free, whatever its service, and compares that log with one that spells out whom each `replaces`
+// means.
 test "a name that's used again means the last container that had it" (seed: u64) {
   world = random_world(seed)
   var reused = Timeline { ..world.log, writes_null: true }
@@ -99,22 +100,22 @@ test "a name that's used again means the last container that had it" (seed: u64)
 
 // Causes.
 
-// This reads the log's own lines, so it holds whatever the model's rules for blame are.
+// This reads the log's own events, so it holds whatever the model's rules for blame are.
 test "a container is only said to have arrived with the memory of its placement" (seed: u64) {
-  world = random_world(seed)
-  for line in report.overview(world.log.replay()).lines() {
+  log = random_log(seed)
+  for line in report.overview(log.replay()).lines() {
     ["cause:", name, _, "arrived", "with", bytes, ..] = line.words().list() else continue
-    placement = placement_of(world.log.events, name) else panic("{name} was placed")
+    placement = placement_of(log.events, name) else panic("{name} was placed")
     expect "{placement.memory}" == bytes
   }
 }
 
-// This too reads only the log's own lines.
+// This too reads only the log's own events.
 test "a container that was running when the log began is never said to have arrived" (seed: u64) {
-  world = random_world(seed)
-  text = report.overview(world.log.replay())
-  opened = world.log.events.first_where(event => event.action is :place(_))?.minute
-  for event in world.log.events.filter(event => event.minute == opened) {
+  log = random_log(seed)
+  text = report.overview(log.replay())
+  opened = log.events.first_where(event => event.action is :place(_))?.minute
+  for event in log.events.filter(event => event.minute == opened) {
     :place(pod) = event.action else continue
     expect not text.contains("cause: {pod.name} (s{pod.service}) arrived")
   }
