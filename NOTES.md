@@ -23,16 +23,15 @@ README.md has the main rules, and explains the terms. These are the ones that it
 ### Reading the log
 - A kill's reason is believed, whatever its machine's memory was.
 - A sample of a container that isn't running is skipped, with one warning on standard error for all
-  of them. A kill of one, or a placement of one that is running, is an error.
+  of them.
 - A container's name can be used again once it's dead. Names can't be blank or hold control characters.
 - Unknown fields and blank lines are skipped, and times are kept to the microsecond.
 
 ### Replacements
 - A service never has more vacancies than missing copies, so scaling down cancels the newest.
-- When a container that isn't a spare dies, the oldest spare takes its place, and no vacancy opens. If
-  that was an upgrade, or a crash in the instant that the spare was placed, the spare is its replacement,
-  as it is after an eviction that README.md's rule covers. But if the spare's own `replaces` counts, or
-  the dead one was named, the spare still takes its turn, and no join is guessed.
+- A spare replaces a crashed container only if it was placed in that very instant, and never one that's
+  scaled down. If its own `replaces` counts, or the dead one was named, it still takes its turn, but no
+  join is guessed.
 - A `replaces` that doesn't count never falls back on an earlier container of that name. One that comes
   before any container has that name names nobody, so it doesn't stop a later one from counting.
 - A named container's death can open a vacancy, even if its replacement is already running. The time
